@@ -1,0 +1,15 @@
+# Notes
+
+## Open questions about the spec
+- **How does the user give "random numbers"?** Taken as a generator, handed over once when the fit starts. If numbers came with each proposal, the samples would depend on how many simulations ran at once.
+- **What does the budget count?** Taken as proposals handed out, since each costs the user a simulation. That includes those that were still running when their generation filled.
+- **What if the budget ends before any generation is complete?** The outcome has its reason and no generation. A part of one is never returned.
+
+## Rules that must always hold
+1. Every proposal that I'm given, and every sample that's kept, lies within my priors.
+2. Every kept sample's distance is within its generation's tolerance.
+3. The tolerance never rises from one generation to the next.
+4. Each finished generation has exactly as many samples as I asked for.
+5. A generation's samples are the first close proposals in the order that they were handed out, so a fast simulation gains no advantage.
+6. I'm never asked for more simulations than my budget, and when it runs out I get the last complete generation.
+7. The weights undo the bias of the search, so the samples and intervals describe the posterior at that tolerance.
