@@ -1,0 +1,75 @@
+// What the user believes about each parameter before seeing the data.
+//
+// The search doesn't work on parameter values, but on positions in the unit cube, where every prior
+// is uniform. So it needn't know about units or scales, and no range is wide enough to overflow it.
+
+// On a linear scale, 1 to 2 is as likely as 10 to 11. On a log scale, it's as likely as 10 to 20.
+pub type Scale = linear | log
+
+// A parameter's range, which includes both ends.
+pub data Prior { name: Text, low: F64, high: F64, scale: Scale = :linear }
+
+// Each case but the first holds the name of the parameter.
+pub type PriorError = no_priors | not_finite(Text) | reversed(Text) | not_positive(Text)
+
+PriorError is Shown {
+  fn text(self) -> Text {
+    match self {
+      :no_priors => "there must be at least one prior"
+      :not_finite(name) => "the range of {name} must have finite ends"
+      :reversed(name) => "the range of {name} has its low end above its high end"
+      :not_positive(name) => "the range of {name} must be above 0, since it's on a log scale"
+    }
+  }
+}
+
+pub spec fn are_valid(priors: [Prior]) -> Bool {
+  priors.size > 0 and every prior in priors { prior.is_valid() }
+}
+
+spec fn Prior.is_valid(self) -> Bool {
+  @low.is_finite() and @high.is_finite() and @low <= @high and (@scale == :linear or @low > 0.0)
+}
+
+// Whether there's one value for each prior, and it's in that prior's range.
+pub spec fn are_within(values: [F64], priors: [Prior]) -> Bool {
+  values.size == priors.size and every i, prior in priors { prior.low <= values[i] <= prior.high }
+}
+
+pub fn check_priors(priors: [Prior]) fails PriorError {
+  claim succeeds == are_valid(priors)
+
+  if priors.is_empty() { fail :no_priors }
+  for prior in priors {
+    if not (prior.low.is_finite() and prior.high.is_finite()) { fail :not_finite(prior.name) }
+    if prior.low > prior.high { fail :reversed(prior.name) }
+    if prior.scale == :log and prior.low <= 0.0 { fail :not_positive(prior.name) }
+  }
+}
+
+// Returns the parameter values at a position in the unit cube.
+pub fn values_at(priors: [Prior], position: [F64]) -> List<F64> {
+  require position.size == priors.size
+
+  claim if are_valid(priors) { are_within(result, priors) }
+
+  List.filled_by(priors.size, i => priors[i].value_at(position[i]))
+}
+
+// Returns the value that has this share of the prior's probability below it.
+fn Prior.value_at(self, share: F64) -> F64 {
+  claim if @is_valid() { @low <= result <= @high }
+
+  value = match @scale {
+    :linear => interpolate(@low, @high, share)
+    :log => interpolate(@low.ln(), @high.ln(), share).exp()
+  }
+
+  if value.is_nan() { panic("a point between two finite numbers is a number") }
+
+  // Rounding can carry a value just past an end, as exp(ln(x)) needn't be x.
+  value.clamp(@low, @high)
+}
+
+// This avoids `high - low`, which can overflow.
+fn interpolate(low: F64, high: F64, share: F64) -> F64 { low * (1.0 - share) + high * share }
