@@ -4,8 +4,13 @@
 
 pub module
 
+import ./src/generation
 import ./src/priors
 
 pub type Prior = priors.Prior
 pub type Scale = priors.Scale
 pub type PriorError = priors.PriorError
+pub type Generation = generation.Generation
+pub type Sample = generation.Sample
+pub type Estimate = generation.Estimate
+pub type Level = generation.Level

@@ -1,0 +1,52 @@
+// A finished generation's weighted samples, and what they say about each parameter.
+
+import math
+import ./weights { index_at_share, running_totals }
+
+// A proposal that was kept. Its values are in the same order as the priors.
+pub data Sample { id: Int, values: List<F64>, distance: F64, weight: F64 }
+
+pub data Generation {
+  names: List<Text>,  // The parameters' names.
+  tolerance: F64,
+  samples: List<Sample>,  // These are in proposal order, and their weights add up to 1.
+  proposals: Int,  // How many proposals it took, up to and including the last one that was kept.
+}
+
+// A parameter's weighted mean and median, and a credible interval from `low` to `high`.
+pub data Estimate { name: Text, mean: F64, median: F64, low: F64, high: F64 }
+
+// The share of the weight that an interval has to cover, such as 0.95.
+pub type Level = F64 where 0.0 <= it <= 1.0
+
+// Returns an estimate for each parameter. Each interval's ends are sampled values, and it leaves
+// out at most half of `1 - level` of the weight on each side.
+pub fn Generation.estimates(self, level: Level = 0.95) -> List<Estimate> {
+  List.filled_by(@names.size, parameter => @estimate(parameter, level))
+}
+
+// Returns how many equally weighted samples would be as informative as these. If it's small, a few
+// samples carry most of the weight, and the estimates are unreliable.
+pub fn Generation.effective_size(self) -> F64 {
+  1.0 / math.sum_of(@samples, sample => sample.weight * sample.weight)
+}
+
+pub fn Generation.acceptance_rate(self) -> F64 { F64(@samples.size) / F64(@proposals) }
+
+fn Generation.estimate(self, parameter: Int, level: Level) -> Estimate {
+  var pairs = @samples.map(sample => (sample.values[parameter], sample.weight))
+  pairs.sort_by(((value, _)) => value)
+  values = pairs.map(((value, _)) => value)
+  shares = pairs.map(((_, weight)) => weight)
+  totals = running_totals(shares)
+  tail = (1.0 - level) / 2.0
+
+  Estimate {
+    name: @names[parameter],
+    // The weights add up to 1 only to within rounding, which mustn't put the mean out of range.
+    mean: math.dot(values, shares).clamp(values[0], values[values.size - 1]),
+    median: values[index_at_share(totals, 0.5)],
+    low: values[index_at_share(totals, tail)],
+    high: values[index_at_share(totals, 1.0 - tail)],
+  }
+}

@@ -1,0 +1,19 @@
+// Arithmetic on lists of weights.
+
+pub fn running_totals(weights: [F64]) -> List<F64> {
+  var totals = List<F64>(), total = 0.0
+  for weight in weights {
+    total += weight
+    totals.push(total)
+  }
+
+  totals
+}
+
+// Returns the first index at which the running totals reach this share of the whole.
+pub fn index_at_share(totals: [F64], share: F64) -> Int {
+  require not totals.is_empty(), share <= 1.0
+
+  wanted = share * totals[totals.size - 1]
+  totals.partition_point(total => total < wanted)
+}
