@@ -1,0 +1,55 @@
+// A generation that's still filling. Distances arrive in any order, but they're judged in proposal
+// order, or else parameter values that are quick to simulate would take more than their share.
+
+// Parameter values for the user to simulate.
+pub data Proposal {
+  id: Int,            // Proposals are numbered from 0, in the order that they're handed out.
+  values: List<F64>,  // These are in the same order as the priors.
+  seed: u64,          // A simulator that takes its noise from this makes the whole fit repeatable.
+}
+
+// A proposal, with the position in the unit cube that its values came from.
+pub data Draw { proposal: Proposal, position: List<F64> }
+
+// A draw that has been simulated.
+pub data Trial { id: Int, values: List<F64>, position: List<F64>, distance: F64 }
+
+pub type Round {
+  pub readonly size: Size,
+  pub readonly tolerance: F64,
+  pub readonly first_id: Int,
+  pub readonly next_to_judge: Int,
+  pub readonly kept: List<Trial> = [],
+  early: Map<Int, Trial> = Map(),  // Trials that are waiting for an earlier one, by id.
+  close_count: Int = 0,            // This counts early trials as well as kept ones.
+}
+  claim @kept.size <= @size
+  claim every trial in @kept { trial.distance <= @tolerance and trial.distance.is_finite() }
+
+pub fn Round.new(size: Size, tolerance: F64, first_id: Int) -> Round {
+  Round { size, tolerance, first_id, next_to_judge: first_id }
+}
+
+pub fn Round.is_full(self) -> Bool { @kept.size == @size }
+
+// Whether the round is sure to fill from the proposals that are already out.
+pub fn Round.has_enough(self) -> Bool { @close_count >= @size }
+
+// Takes a trial, and judges all those whose turn has come.
+pub fn Round.record(edit self, take trial: Trial) {
+  if is_close(trial.distance, @tolerance) { @close_count += 1 }
+  @early[trial.id] = trial
+
+  while @kept.size < @size {
+    decreases @early.size
+
+    next = @early.swap_remove(@next_to_judge) else break
+    @next_to_judge += 1
+    if is_close(next.distance, @tolerance) { @kept.push(next) }
+  }
+}
+
+// An infinite distance marks a simulation that failed, so even an infinite tolerance rejects it.
+fn is_close(distance: F64, tolerance: F64) -> Bool {
+  distance.is_finite() and distance <= tolerance
+}
