@@ -1,5 +1,7 @@
 // Arithmetic on lists of weights.
 
+import math
+
 pub fn running_totals(weights: [F64]) -> List<F64> {
   var totals = List<F64>(), total = 0.0
   for weight in weights {
@@ -16,4 +18,11 @@ pub fn index_at_share(totals: [F64], share: F64) -> Int {
 
   wanted = share * totals[totals.size - 1]
   totals.partition_point(total => total < wanted)
+}
+
+// Returns the log of a sum, given the logs of its terms, which may be too large or small for an
+// F64.
+pub fn log_of_sum(logs: [F64]) -> F64 {
+  largest = logs.max() else return -F64.infinity()
+  largest + math.sum_of(logs, log => (log - largest).exp()).ln()
 }

@@ -1,0 +1,66 @@
+// Where a generation's positions come from, and the weights that make up for it.
+
+import random { Rng }
+import ./kernel { Kernel, falloff }
+import ./weights { index_at_share, log_of_sum, running_totals }
+
+// The share of tries that come from the prior even when there are parents. Those are always inside
+// the cube, so a draw takes at most 1,000 tries on average, even in so many dimensions that almost
+// every step leaves it. They also put a bound on the weight of a position far from any parent.
+const prior_share = 0.001
+
+pub type Sampler { dimensions: Size, parents: Parents? }
+
+// The previous generation.
+type Parents { positions: List<List<F64>>, weights: List<F64>, totals: List<F64>, kernel: Kernel }
+
+pub fn Sampler.of_prior(dimensions: Size) -> Sampler { Sampler { dimensions, parents: none } }
+
+// Returns a sampler that perturbs these positions, whose weights add up to 1. If they don't give a
+// kernel it draws from the prior, which takes more simulations to reach the same posterior.
+pub fn Sampler.around(take positions: List<List<F64>>, take weights: List<F64>) -> Sampler {
+  require not positions.is_empty(), weights.size == positions.size
+
+  dimensions = positions[0].size
+  kernel = Kernel.of(positions, weights) else return Sampler.of_prior(dimensions)
+  totals = running_totals(weights)
+  Sampler { dimensions, parents: Parents { positions, weights, totals, kernel } }
+}
+
+// Returns a position in the unit cube.
+pub fn Sampler.draw(self, edit rng: Rng) -> List<F64> {
+  if @parents is some(parents) {
+    // Each try picks its parent again. Then leaving out what's beyond the cube scales every density
+    // by the same amount, which `weigh` can ignore.
+    while not rng.chance(prior_share) {
+      parent = index_at_share(parents.totals, rng.float())
+      if parents.kernel.perturb(parents.positions[parent], edit rng) is some(end) { return end }
+    }
+  }
+
+  List.filled_by(@dimensions, _ => rng.float())
+}
+
+// Returns importance weights, which add up to 1, for positions that this sampler drew. Each is in
+// proportion to the prior's density, which is 1, divided by the sampler's.
+pub fn Sampler.weigh(self, positions: [List<F64>]) -> List<F64> {
+  parents = @parents else return List.filled(positions.size, 1.0 / F64(positions.size))
+  logs = parents.log_densities(positions).map(log_density => -log_density)
+  log_total = log_of_sum(logs)
+  logs.map(log => (log - log_total).exp())
+}
+
+// This visits every pair of a parent and a position, so it's where a large fit spends its time.
+fn Parents.log_densities(self, positions: [List<F64>]) -> List<F64> {
+  starts = @positions.map(position => @kernel.whiten(position))
+  log_peak = (1.0 - prior_share).ln() + @kernel.log_peak()
+  log_peaks = @weights.map(weight => weight.ln() + log_peak)
+
+  // There's a term for each parent, and the last is the prior's.
+  var terms = List.filled(starts.size + 1, prior_share.ln())
+  positions.map(position => {
+    end = @kernel.whiten(position)
+    for i, start in starts { terms[i] = log_peaks[i] - falloff(start, end) }
+    log_of_sum(terms)
+  })
+}

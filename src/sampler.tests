@@ -1,0 +1,39 @@
+import math
+
+fn Sampler.draw_many(self, count: Size) -> List<List<F64>> {
+  var rng = random.new(1)
+  List.filled_by(count, _ => @draw(edit rng))
+}
+
+test "weighted draws are uniform again, though the parents crowd into a corner" {
+  sampler = Sampler.around([[0.0, 0.0], [0.9, 0.5], [0.4, 0.9]], [0.7, 0.2, 0.1])
+  positions = sampler.draw_many(20_000)
+  expect positions.count(at => at[0] < 0.5 and at[1] < 0.5) > 7_000
+
+  var quarters = [0.0; 4]
+  for i, weight in sampler.weigh(positions) {
+    quarters[2 * Int(positions[i][0] < 0.5) + Int(positions[i][1] < 0.5)] += weight
+  }
+
+  for quarter in quarters { expect quarter.is_near(0.25, 0.012) }
+}
+
+test "positions far from every parent share the weight evenly" {
+  sampler = Sampler.around([[0.5], [0.500001]], [0.5, 0.5])
+  shares = sampler.weigh([[0.1], [0.5], [0.7]])
+  expect shares[0].is_near(0.5, 1e-6) and shares[2] == shares[0] and shares[1] > 0.0
+}
+
+test "drawing ends even when almost every step leaves the cube" {
+  parents = Sampler.of_prior(80).draw_many(100)
+  sampler = Sampler.around(parents, List.filled(100, 0.01))
+  expect sampler.parents is not none
+
+  positions = sampler.draw_many(20)
+  expect positions.all(at => at.size == 80 and at.all(x => 0.0 <= x <= 1.0))
+  expect math.sum(sampler.weigh(positions)).is_near(1.0, 1e-12)
+}
+
+test "a lone parent doesn't trap the search" {
+  expect Sampler.around([[0.5]], [1.0]).draw_many(5) == Sampler.of_prior(1).draw_many(5)
+}
