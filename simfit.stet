@@ -5,6 +5,7 @@
 pub module
 
 import ./src/generation
+import ./src/options
 import ./src/priors
 
 pub type Prior = priors.Prior
@@ -14,3 +15,5 @@ pub type Generation = generation.Generation
 pub type Sample = generation.Sample
 pub type Estimate = generation.Estimate
 pub type Level = generation.Level
+pub type Options = options.Options
+pub type OptionError = options.OptionError

@@ -1,0 +1,68 @@
+// What the user asks of a fit, and the schedule of tolerances that follows from it.
+
+pub data Options {
+  size: Int,    // How many samples each generation has.
+  budget: Int,  // The most proposals that will be handed out, over all generations.
+
+  // The fit stops after a generation whose tolerance is this or less.
+  target_tolerance: F64 = 0.0,
+
+  // The first generation's tolerance. By default it keeps every simulation that doesn't fail.
+  initial_tolerance: F64 = F64.infinity(),
+
+  // Each later tolerance is this quantile of the previous generation's distances.
+  quantile: F64 = 0.5,
+
+  max_generations: Int? = none,
+
+  // The fit gives up on a generation that can't fill while keeping this share of its proposals.
+  min_acceptance_rate: F64 = 0.0,
+}
+
+pub table OptionError | requirement: Str {
+  size                | "at least 1"
+  budget              | "at least size, or no generation could finish"
+  target_tolerance    | "at least 0"
+  initial_tolerance   | "at least 0"
+  quantile            | "above 0 and at most 1"
+  max_generations     | "at least 1"
+  min_acceptance_rate | "from 0 to 1"
+}
+
+OptionError is Shown {
+  fn text(self) -> Text { "{@name} must be {@requirement}" }
+}
+
+// Returns the first option that's out of range. A NaN is outside every range.
+pub fn find_invalid(options: Options) -> OptionError? {
+  if options.size < 1 { return :size }
+  if options.budget < options.size { return :budget }
+  if not (options.target_tolerance >= 0.0) { return :target_tolerance }
+  if not (options.initial_tolerance >= 0.0) { return :initial_tolerance }
+  if not (0.0 < options.quantile <= 1.0) { return :quantile }
+  if options.max_generations is some(limit) and limit < 1 { return :max_generations }
+  if not (0.0 <= options.min_acceptance_rate <= 1.0) { return :min_acceptance_rate }
+  none
+}
+
+// Returns the tolerance that follows a generation with this tolerance and these distances.
+pub fn next_tolerance(options: Options, tolerance: F64, distances: [F64]) -> F64 {
+  require 0.0 <= options.target_tolerance < tolerance
+
+  claim options.target_tolerance <= result < tolerance
+
+  // When distances tie, as counts do, the quantile can be the tolerance itself, and the fit would
+  // repeat this generation until the budget ran out. So it takes the next distance down, or if
+  // there isn't one, asks for any improvement at all.
+  cut = quantile_of(distances, options.quantile)
+  lower = distances.filter(distance => distance <= cut and distance < tolerance).max()
+  max(lower else tolerance.nextafter(0.0), options.target_tolerance)
+}
+
+// This ignores the samples' weights, since its job is to set how many proposals get through.
+fn quantile_of(distances: [F64], share: F64) -> F64 {
+  rank = (share * F64(distances.size)).ceil().to_int(1, distances.size)
+    else panic("the share is above 0 and at most 1")
+
+  distances.sorted()[rank - 1]
+}
