@@ -4,9 +4,11 @@
 
 pub module
 
+import ./src/fit
 import ./src/generation
 import ./src/options
 import ./src/priors
+import ./src/round
 
 pub type Prior = priors.Prior
 pub type Scale = priors.Scale
@@ -17,3 +19,8 @@ pub type Estimate = generation.Estimate
 pub type Level = generation.Level
 pub type Options = options.Options
 pub type OptionError = options.OptionError
+pub type Fit = fit.Fit
+pub type Proposal = round.Proposal
+pub type ReportError = fit.ReportError
+pub type Outcome = fit.Outcome
+pub type StopReason = fit.StopReason

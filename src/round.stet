@@ -32,6 +32,9 @@ pub fn Round.new(size: Size, tolerance: F64, first_id: Int) -> Round {
 
 pub fn Round.is_full(self) -> Bool { @kept.size == @size }
 
+// Whether a report of this unreported proposal could still change the round.
+pub fn Round.has_use_for(self, id: Int) -> Bool { id >= @first_id and not @is_full() }
+
 // Whether the round is sure to fill from the proposals that are already out.
 pub fn Round.has_enough(self) -> Bool { @close_count >= @size }
 

@@ -1,0 +1,159 @@
+// The state of a fit: it hands out proposals, takes their distances, and decides when to stop.
+
+import random { Rng }
+import ./generation { Generation, Sample }
+import ./options { OptionError, Options, find_invalid, next_tolerance }
+import ./priors { Prior, PriorError, check_priors, values_at }
+import ./round { Draw, Proposal, Round, Trial }
+import ./sampler { Sampler }
+
+// If several reasons apply at once, the first of them is given.
+pub table StopReason | description: Str {
+  target_reached     | "the target tolerance was reached"
+  generation_limit   | "the limit on generations was reached"
+  budget_exhausted   | "the budget ran out"
+  acceptance_too_low | "too few proposals were close enough"
+}
+
+StopReason is Shown {
+  fn text(self) -> Text { @description }
+}
+
+pub data Outcome {
+  reason: StopReason,
+  generation: Generation?,  // The last complete generation, or none if the first never filled.
+  proposals: Int,           // How much of the budget was spent.
+}
+
+// Each case holds the id that was reported.
+pub type ReportError = unknown_proposal(Int) | already_reported(Int) | invalid_distance(Int)
+
+ReportError is Shown {
+  fn text(self) -> Text {
+    match self {
+      :unknown_proposal(id) => "proposal {id} was never handed out"
+      :already_reported(id) => "proposal {id} has already been reported"
+      :invalid_distance(id) =>
+        "the distance of proposal {id} must be at least 0, or infinity if its simulation failed"
+    }
+  }
+}
+
+pub type Fit {
+  pub readonly priors: List<Prior>,
+  pub readonly options: Options,
+  pub readonly generations: List<Generation> = [],  // The finished generations, oldest first.
+  pub readonly proposals: Int = 0,  // How many have been handed out, which is also the next id.
+  running: Map<Int, Draw> = Map(),  // The draws that haven't been reported, by id.
+  round: Round,
+  sampler: Sampler,
+
+  // Each round has its own generator, seeded from `seeds`. So the surplus proposals of one round,
+  // whose number depends on timing, don't change the proposals of the next.
+  rng: Rng,
+  seeds: Rng,
+}
+
+// Starts a fit. All of its random numbers come from `rng`.
+pub fn Fit.new(priors: [Prior], options: Options, take rng: Rng) -> Fit
+    fails PriorError | OptionError {
+  check_priors(priors)
+  if find_invalid(options) is some(problem) { fail problem }
+
+  first_seed = rng.next()
+  Fit {
+    priors,
+    options,
+    round: Round.new(options.size, options.initial_tolerance, first_id: 0),
+    sampler: Sampler.of_prior(priors.size),
+    rng: random.new(first_seed),
+    seeds: rng,
+  }
+}
+
+// Hands out the next proposal. Each one is charged to the budget, so ask only when you're ready to
+// simulate it. Returns none if the fit has stopped, or needs reports before it can go on.
+pub fn Fit.propose(edit self) -> Proposal? {
+  if @round.has_enough() or @limit_reached() is not none { return none }
+
+  position = @sampler.draw(edit @rng)
+  proposal = Proposal { id: @proposals, values: values_at(@priors, position), seed: @rng.next() }
+  @running[proposal.id] = Draw { proposal, position }
+  @proposals += 1
+  proposal
+}
+
+// Takes a proposal's distance from the real data, which is infinity if its simulation failed.
+// Reports may come in any order, and one whose generation has already filled is dropped.
+pub fn Fit.report(edit self, id: Int, distance: F64) fails ReportError {
+  if not (0 <= id < @proposals) { fail :unknown_proposal(id) }
+  if not (distance >= 0.0) { fail :invalid_distance(id) }
+  draw = @running.swap_remove(id) else fail :already_reported(id)
+  if not @round.has_use_for(id) { return }
+
+  @round.record(Trial { id, values: draw.proposal.values, position: draw.position, distance })
+  if @round.is_full() { @finish_generation() }
+}
+
+// Returns the proposals whose reports may still matter, oldest first. If a worker is lost, this is
+// what has to be run again. Any other simulation that's still running can be canceled.
+pub fn Fit.pending(self) -> List<Proposal> {
+  @running
+    .filter_map((id, draw) => if @round.has_use_for(id) { some(draw.proposal) } else { none })
+    .sorted_by(proposal => proposal.id)
+}
+
+// Returns the result once the fit has stopped, and none until then.
+pub fn Fit.outcome(self) -> Outcome? {
+  reason = try @stop_reason()
+  Outcome { reason, generation: @generations.last(), proposals: @proposals }
+}
+
+fn Fit.stop_reason(self) -> StopReason? {
+  // A full round is only left in place if it was the last.
+  if @round.is_full() {
+    return goal_reached(@options, @round.tolerance, @generations.size)
+  }
+
+  // Reports that are still to come might fill the round.
+  if @round.next_to_judge < @proposals { return none }
+  @limit_reached()
+}
+
+// Returns the limit that forbids another proposal, if there is one.
+fn Fit.limit_reached(self) -> StopReason? {
+  if @proposals >= @options.budget { return :budget_exhausted }
+  rate_with_one_more = F64(@options.size) / F64(@proposals - @round.first_id + 1)
+  if rate_with_one_more < @options.min_acceptance_rate { :acceptance_too_low } else { none }
+}
+
+// Returns the reason that a finished generation should be the last, if there is one.
+fn goal_reached(options: Options, tolerance: F64, generation_count: Int) -> StopReason? {
+  if tolerance <= options.target_tolerance { return :target_reached }
+  if options.max_generations == generation_count { :generation_limit } else { none }
+}
+
+// Weighs the full round's trials, and starts the next round unless that was the last.
+fn Fit.finish_generation(edit self) {
+  positions = @round.kept.map(trial => trial.position)
+  weights = @sampler.weigh(positions)
+  @generations.push(generation_of(@round, @priors, weights))
+  if goal_reached(@options, @round.tolerance, @generations.size) is not none { return }
+
+  tolerance = next_tolerance(@options, @round.tolerance, @round.kept.map(trial => trial.distance))
+  @round = Round.new(@options.size, tolerance, first_id: @proposals)
+  @sampler = Sampler.around(positions, weights)
+  @rng = random.new(@seeds.next())
+}
+
+fn generation_of(round: Round, priors: [Prior], weights: [F64]) -> Generation {
+  Generation {
+    names: priors.map(prior => prior.name),
+    tolerance: round.tolerance,
+    samples: List.filled_by(round.kept.size, i => {
+      trial = round.kept[i]
+      Sample { id: trial.id, values: trial.values, distance: trial.distance, weight: weights[i] }
+    }),
+    proposals: round.next_to_judge - round.first_id,
+  }
+}
