@@ -109,6 +109,17 @@ pub fn Fit.outcome(self) -> Outcome? {
   Outcome { reason, generation: @generations.last(), proposals: @proposals }
 }
 
+// Simulates one proposal at a time until the fit stops, starting with any that are pending. So if
+// `distance_of` fails, nothing is lost, and calling this again carries on from that proposal.
+pub fn Fit.run<E>(edit self, distance_of: fn(Proposal) -> F64 fails E) -> Outcome
+    fails E | ReportError {
+  while (@pending().first() else @propose()) is some(proposal) {
+    @report(proposal.id, distance_of(proposal))
+  }
+
+  @outcome() else panic("a fit with nothing to propose or to wait for has stopped")
+}
+
 fn Fit.stop_reason(self) -> StopReason? {
   // A full round is only left in place if it was the last.
   if @round.is_full() {

@@ -105,3 +105,17 @@ test "a bad report is refused, and can be put right" {
   expect fit.report(id, 0.0) fails :already_reported(0)
   expect fit.generations.map(generation => generation.samples[0].distance) == [1.0]
 }
+
+data Crashed {}
+
+test "a run carries on from where its simulator failed" {
+  options = Options { size: 5, budget: 60 }
+  var steady = start(options), interrupted = start(options)
+  expect interrupted.run(proposal => {
+    if proposal.id == 17 { fail Crashed {} }
+    proposal.values[1]
+  }) fails Crashed {}
+
+  expected = steady.run(proposal => proposal.values[1])
+  expect interrupted.run(proposal => proposal.values[1]) == expected
+}

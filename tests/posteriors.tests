@@ -1,0 +1,73 @@
+// Whole fits of models whose posteriors are known exactly. Each margin is a few standard errors.
+
+import random
+import simfit { Fit, Generation, Options, Prior }
+
+fn posterior(
+  priors: [Prior],
+  target_tolerance: F64,
+  distance: fn([F64], edit random.Rng) -> F64,
+) -> Generation {
+  var fit =
+    Fit.new(priors, Options { size: 1000, budget: 1_000_000, target_tolerance }, random.new(1))
+  outcome = fit.run(proposal => {
+    var noise = random.new(proposal.seed)
+    distance(proposal.values, edit noise)
+  })
+
+  if outcome.reason != :target_reached { panic("stopped early: {outcome.reason}") }
+  outcome.generation else panic("a fit that reached its target has a generation")
+}
+
+test "7 heads in 10 tosses give Beta(8, 4)" {
+  generation = posterior(
+    [Prior { name: "bias", low: 0.0, high: 1.0 }],
+    0.0,
+    (values, edit noise) => {
+      var heads = 0
+      for _ in 0..10 { heads += Int(noise.chance(values[0])) }
+      F64((heads - 7).abs())
+    },
+  )
+
+  bias = generation.estimates(0.95)[0]
+  expect bias.mean.is_near(8.0 / 12.0, 0.015)
+  expect bias.low.is_near(0.3903, 0.035) and bias.high.is_near(0.8907, 0.02)
+}
+
+test "a count of 3 under a log prior gives Gamma(3, 1)" {
+  prior = Prior { name: "rate", low: 0.01, high: 30.0, scale: :log }
+  generation = posterior([prior], 0.0, (values, edit noise) => {
+    var count = 0, product = noise.float()
+    while product > (-values[0]).exp() {
+      product *= noise.float()
+      count += 1
+    }
+
+    F64((count - 3).abs())
+  })
+
+  rate = generation.estimates()[0]
+  expect rate.mean.is_near(3.0, 0.2) and rate.median.is_near(2.674, 0.2)
+}
+
+test "two separate modes get weight in proportion to their widths" {
+  generation = posterior([Prior { name: "x", low: -3.0, high: 3.0 }], 0.1, (values, edit _) => {
+    min((values[0] + 2.0).abs(), 9.0 * (values[0] - 2.0).abs())
+  })
+
+  // A tenth of the weight belongs at 2, and the rest at -2. The search visits the narrow mode less
+  // than that, so this only holds because of the weights.
+  expect generation.estimates()[0].mean.is_near(-1.6, 0.18)
+  expect generation.samples.count(sample => sample.values[0] > 0.0) < 50
+}
+
+test "a thin ridge is followed cheaply, and keeps its full length" {
+  priors = ["x", "y"].map(name => Prior { name, low: 0.0, high: 1.0 })
+  generation = posterior(priors, 0.002, (values, edit _) => (values[0] + values[1] - 1.0).abs())
+  expect generation.acceptance_rate() > 0.25
+
+  for estimate in generation.estimates(0.8) {
+    expect estimate.low.is_near(0.1, 0.035) and estimate.high.is_near(0.9, 0.035)
+  }
+}
