@@ -113,9 +113,11 @@ pub fn Fit.outcome(self) -> Outcome? {
 // `distance_of` fails, nothing is lost, and calling this again carries on from that proposal.
 pub fn Fit.run<E>(edit self, distance_of: fn(Proposal) -> F64 fails E) -> Outcome
     fails E | ReportError {
-  while (@pending().first() else @propose()) is some(proposal) {
-    @report(proposal.id, distance_of(proposal))
+  for proposal in @pending() {
+    if @round.has_use_for(proposal.id) { @report(proposal.id, distance_of(proposal)) }
   }
+
+  while @propose() is some(proposal) { @report(proposal.id, distance_of(proposal)) }
 
   @outcome() else panic("a fit with nothing to propose or to wait for has stopped")
 }

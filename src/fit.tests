@@ -119,3 +119,14 @@ test "a run carries on from where its simulator failed" {
   expected = steady.run(proposal => proposal.values[1])
   expect interrupted.run(proposal => proposal.values[1]) == expected
 }
+
+test "a run doesn't simulate pending proposals that turn out to be surplus" {
+  var fit = start(Options { size: 2, budget: 7 }), simulated = List<Int>()
+  for _ in 0..5 { _ = fit.propose() }
+  _ = fit.run(proposal => {
+    simulated.push(proposal.id)
+    1.0
+  })
+
+  expect simulated == [0, 1, 5, 6]
+}
