@@ -3,7 +3,7 @@
 import random { Rng }
 import ./generation { Generation, Sample }
 import ./options { OptionError, Options, find_invalid, next_tolerance }
-import ./priors { Prior, PriorError, check_priors, values_at }
+import ./priors { Prior, PriorError, are_valid, are_within, check_priors, values_at }
 import ./round { Draw, Proposal, Round, Trial }
 import ./sampler { Sampler }
 
@@ -53,10 +53,39 @@ pub type Fit {
   rng: Rng,
   seeds: Rng,
 }
+  // The budget is never overspent.
+  claim 0 <= @proposals <= @options.budget
+
+  // Each generation has the requested size, and is within the priors and its own tolerance.
+  claim every generation in @generations {
+    generation.samples.size == @options.size and every sample in generation.samples {
+      are_within(sample.values, @priors)
+        and sample.distance <= generation.tolerance
+        and sample.distance.is_finite()
+    }
+  }
+
+  // The tolerance never rises.
+  claim every i in 1..@generations.size {
+    @generations[i].tolerance <= @generations[i - 1].tolerance
+  }
+
+  // The round that's filling will keep those rules too.
+  claim are_valid(@priors) and @round.size == @options.size and @round.is_within(@priors)
+  claim every _, draw in @running { are_within(draw.proposal.values, @priors) }
+  claim @round.tolerance >= 0.0
+  claim if @generations.last() is some(last) { @round.tolerance <= last.tolerance }
 
 // Starts a fit. All of its random numbers come from `rng`.
 pub fn Fit.new(priors: [Prior], options: Options, take rng: Rng) -> Fit
     fails PriorError | OptionError {
+  claim succeeds == (are_valid(priors) and find_invalid(options) is none)
+  claim if succeeds {
+    identical(result.priors, priors) and identical(result.options, options)
+  }
+
+  claim if succeeds { result.proposals == 0 and result.generations.is_empty() }
+
   check_priors(priors)
   if find_invalid(options) is some(problem) { fail problem }
 
@@ -74,6 +103,13 @@ pub fn Fit.new(priors: [Prior], options: Options, take rng: Rng) -> Fit
 // Hands out the next proposal. Each one is charged to the budget, so ask only when you're ready to
 // simulate it. Returns none if the fit has stopped, or needs reports before it can go on.
 pub fn Fit.propose(edit self) -> Proposal? {
+  claim if result is some(proposal) {
+    are_within(proposal.values, @priors) and proposal.id == old @proposals
+  }
+
+  claim @proposals == old @proposals + Int(result is not none)
+  claim identical((@priors, @options, @generations), old (@priors, @options, @generations))
+
   if @round.has_enough() or @limit_reached() is not none { return none }
 
   position = @sampler.draw(edit @rng)
@@ -86,6 +122,13 @@ pub fn Fit.propose(edit self) -> Proposal? {
 // Takes a proposal's distance from the real data, which is infinity if its simulation failed.
 // Reports may come in any order, and one whose generation has already filled is dropped.
 pub fn Fit.report(edit self, id: Int, distance: F64) fails ReportError {
+  claim succeeds == (0 <= id < @proposals and (old @running).has(id) and distance >= 0.0)
+  claim if fails { identical(self, old self) }
+  claim identical((@priors, @options, @proposals), old (@priors, @options, @proposals))
+
+  // A finished generation is never changed or lost.
+  claim identical(@generations.first_items(old @generations.size), old @generations)
+
   if not (0 <= id < @proposals) { fail :unknown_proposal(id) }
   if not (distance >= 0.0) { fail :invalid_distance(id) }
   draw = @running.swap_remove(id) else fail :already_reported(id)
@@ -105,6 +148,9 @@ pub fn Fit.pending(self) -> List<Proposal> {
 
 // Returns the result once the fit has stopped, and none until then.
 pub fn Fit.outcome(self) -> Outcome? {
+  claim if result is some(outcome) { identical(outcome.generation, @generations.last()) }
+  claim if result?.reason == :budget_exhausted { @proposals == @options.budget }
+
   reason = try @stop_reason()
   Outcome { reason, generation: @generations.last(), proposals: @proposals }
 }
@@ -148,6 +194,8 @@ fn goal_reached(options: Options, tolerance: F64, generation_count: Int) -> Stop
 
 // Weighs the full round's trials, and starts the next round unless that was the last.
 fn Fit.finish_generation(edit self) {
+  proved require @round.is_full()
+
   positions = @round.kept.map(trial => trial.position)
   weights = @sampler.weigh(positions)
   @generations.push(generation_of(@round, @priors, weights))

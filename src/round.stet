@@ -1,6 +1,8 @@
 // A generation that's still filling. Distances arrive in any order, but they're judged in proposal
 // order, or else parameter values that are quick to simulate would take more than their share.
 
+import ./priors { Prior, are_within }
+
 // Parameter values for the user to simulate.
 pub data Proposal {
   id: Int,            // Proposals are numbered from 0, in the order that they're handed out.
@@ -50,6 +52,12 @@ pub fn Round.record(edit self, take trial: Trial) {
     @next_to_judge += 1
     if is_close(next.distance, @tolerance) { @kept.push(next) }
   }
+}
+
+// Whether every trial that's kept, or may yet be, has values within these priors.
+pub spec fn Round.is_within(self, priors: [Prior]) -> Bool {
+  (every trial in @kept { are_within(trial.values, priors) })
+    and every _, trial in @early { are_within(trial.values, priors) }
 }
 
 // An infinite distance marks a simulation that failed, so even an infinite tolerance rejects it.
