@@ -70,6 +70,12 @@ pub type Fit {
     @generations[i].tolerance <= @generations[i - 1].tolerance
   }
 
+  // A fast simulation gains no advantage.
+  claim every generation in @generations { generation.is_in_proposal_order(@round.distances) }
+
+  // A distance is never replaced.
+  claim every id, _ in @round.distances { id < @proposals and not @running.has(id) }
+
   // The round that's filling will keep those rules too.
   claim are_valid(@priors) and @round.size == @options.size and @round.is_within(@priors)
   claim every _, draw in @running { are_within(draw.proposal.values, @priors) }
@@ -84,7 +90,9 @@ pub fn Fit.new(priors: [Prior], options: Options, take rng: Rng) -> Fit
     identical(result.priors, priors) and identical(result.options, options)
   }
 
-  claim if succeeds { result.proposals == 0 and result.generations.is_empty() }
+  claim if succeeds {
+    result.proposals == 0 and result.round.first_id == 0 and result.generations.is_empty()
+  }
 
   check_priors(priors)
   if find_invalid(options) is some(problem) { fail problem }
@@ -108,7 +116,7 @@ pub fn Fit.propose(edit self) -> Proposal? {
   }
 
   claim @proposals == old @proposals + Int(result is not none)
-  claim identical((@priors, @options, @generations), old (@priors, @options, @generations))
+  claim identical(self, Fit { ..old self, proposals: @proposals, running: @running, rng: @rng })
 
   if @round.has_enough() or @limit_reached() is not none { return none }
 
@@ -126,16 +134,28 @@ pub fn Fit.report(edit self, id: Int, distance: F64) fails ReportError {
   claim if fails { identical(self, old self) }
   claim identical((@priors, @options, @proposals), old (@priors, @options, @proposals))
 
+  claim if succeeds {
+    identical(@round.distances, (old @round.distances).with_entry(id, distance))
+  }
+
+  // A generation's proposals begin with the first one after the previous generation filled.
+  claim if @generations.size == old @generations.size {
+    @round.first_id == old @round.first_id
+  } else {
+    @generations.last()?.first_id == old @round.first_id
+      and (@round.is_full() or @round.first_id == @proposals)
+  }
+
   // A finished generation is never changed or lost.
   claim identical(@generations.first_items(old @generations.size), old @generations)
 
   if not (0 <= id < @proposals) { fail :unknown_proposal(id) }
   if not (distance >= 0.0) { fail :invalid_distance(id) }
   draw = @running.swap_remove(id) else fail :already_reported(id)
-  if not @round.has_use_for(id) { return }
 
+  had_stopped = @round.is_full()
   @round.record(Trial { id, values: draw.proposal.values, position: draw.position, distance })
-  if @round.is_full() { @finish_generation() }
+  if @round.is_full() and not had_stopped { @finish_generation() }
 }
 
 // Returns the proposals whose reports may still matter, oldest first. If a worker is lost, this is
@@ -202,7 +222,7 @@ fn Fit.finish_generation(edit self) {
   if goal_reached(@options, @round.tolerance, @generations.size) is not none { return }
 
   tolerance = next_tolerance(@options, @round.tolerance, @round.kept.map(trial => trial.distance))
-  @round = Round.new(@options.size, tolerance, first_id: @proposals)
+  @round = @round.next(tolerance, first_id: @proposals)
   @sampler = Sampler.around(positions, weights)
   @rng = random.new(@seeds.next())
 }
@@ -215,6 +235,7 @@ fn generation_of(round: Round, priors: [Prior], weights: [F64]) -> Generation {
       trial = round.kept[i]
       Sample { id: trial.id, values: trial.values, distance: trial.distance, weight: weights[i] }
     }),
+    first_id: round.first_id,
     proposals: round.next_to_judge - round.first_id,
   }
 }

@@ -10,6 +10,7 @@ pub data Generation {
   names: List<Text>,  // The parameters' names.
   tolerance: F64,
   samples: List<Sample>,  // These are in proposal order, and their weights add up to 1.
+  first_id: Int,  // The id of its first proposal.
   proposals: Int,  // How many proposals it took, up to and including the last one that was kept.
 }
 
@@ -32,6 +33,21 @@ pub fn Generation.effective_size(self) -> F64 {
 }
 
 pub fn Generation.acceptance_rate(self) -> F64 { F64(@samples.size) / F64(@proposals) }
+
+// Whether the samples are the generation's first close proposals, given the reported distances.
+// Every proposal up to the last sample has been reported, and none that was close was passed over.
+internal spec fn Generation.is_in_proposal_order(self, distances: SpecMap<Int, F64>) -> Bool {
+  end = @first_id + @proposals
+  (every sample in @samples {
+    @first_id <= sample.id < end and identical(distances.get(sample.id), some(sample.distance))
+  })
+    and (every i in 1..@samples.size { @samples[i - 1].id < @samples[i].id })
+    and every id in @first_id..end {
+      distances.get(id) is some(distance)
+        and (not (distance.is_finite() and distance <= @tolerance)
+          or any sample in @samples { sample.id == id })
+    }
+}
 
 fn Generation.estimate(self, parameter: Int, level: Level) -> Estimate {
   var pairs = @samples.map(sample => (sample.values[parameter], sample.weight))

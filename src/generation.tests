@@ -1,7 +1,7 @@
 // Each pair is a value of x and its weight. The parameter y is always -x.
 fn generation_of(pairs: [(F64, F64)]) -> Generation {
   samples = pairs.map(((x, weight)) => Sample { id: 0, values: [x, -x], distance: 0.0, weight })
-  Generation { names: ["x", "y"], tolerance: 1.0, samples, proposals: 16 }
+  Generation { names: ["x", "y"], tolerance: 1.0, samples, first_id: 0, proposals: 16 }
 }
 
 test "estimates follow the weights, and not the number of samples" {

@@ -24,12 +24,35 @@ pub type Round {
   pub readonly kept: List<Trial> = [],
   early: Map<Int, Trial> = Map(),  // Trials that are waiting for an earlier one, by id.
   close_count: Int = 0,            // This counts early trials as well as kept ones.
+
+  // Every distance that has been reported, in this round or an earlier one, by id.
+  pub readonly distances: ProofOnly<SpecMap<Int, F64>> = proof_only(SpecMap<Int, F64>()),
 }
   claim @kept.size <= @size
   claim every trial in @kept { trial.distance <= @tolerance and trial.distance.is_finite() }
 
+  // The kept trials are the close ones among those judged, in order, and none has been skipped.
+  claim @first_id <= @next_to_judge
+  claim every trial in @kept {
+    @first_id <= trial.id < @next_to_judge
+      and identical(@distances.get(trial.id), some(trial.distance))
+  }
+  claim every i in 1..@kept.size { @kept[i - 1].id < @kept[i].id }
+  claim every id in @first_id..@next_to_judge {
+    @distances.get(id) is some(distance)
+      and (not is_close(distance, @tolerance) or any trial in @kept { trial.id == id })
+  }
+  claim every id, trial in @early {
+    trial.id == id and identical(@distances.get(id), some(trial.distance))
+  }
+
 pub fn Round.new(size: Size, tolerance: F64, first_id: Int) -> Round {
   Round { size, tolerance, first_id, next_to_judge: first_id }
+}
+
+// Returns the empty round that follows this one.
+pub fn Round.next(self, tolerance: F64, first_id: Int) -> Round {
+  Round { ..Round.new(@size, tolerance, first_id), distances: @distances }
 }
 
 pub fn Round.is_full(self) -> Bool { @kept.size == @size }
@@ -40,8 +63,13 @@ pub fn Round.has_use_for(self, id: Int) -> Bool { id >= @first_id and not @is_fu
 // Whether the round is sure to fill from the proposals that are already out.
 pub fn Round.has_enough(self) -> Bool { @close_count >= @size }
 
-// Takes a trial, and judges all those whose turn has come.
+// Takes a trial, and judges all those whose turn has come. A surplus trial is dropped.
 pub fn Round.record(edit self, take trial: Trial) {
+  proved require not @distances.has(trial.id)
+
+  @distances = proof_only(@distances.with_entry(trial.id, trial.distance))
+  if not @has_use_for(trial.id) { return }
+
   if is_close(trial.distance, @tolerance) { @close_count += 1 }
   @early[trial.id] = trial
 

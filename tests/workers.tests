@@ -93,7 +93,7 @@ test "many workers get exactly the samples that one does" (
 
 // Surplus proposals use up ids, so those do depend on the workers.
 fn without_ids(generation: Generation) -> Generation {
-  var stripped = generation
+  var stripped = Generation { ..generation, first_id: 0 }
   for edit sample in stripped.samples { sample.id = 0 }
   stripped
 }
