@@ -13,3 +13,14 @@
 5. A generation's samples are the first close proposals in the order that they were handed out, so a fast simulation gains no advantage.
 6. I'm never asked for more simulations than my budget, and when it runs out I get the last complete generation.
 7. The weights undo the bias of the search, so the samples and intervals describe the posterior at that tolerance.
+
+## Other rules
+- A distance that equals the tolerance is kept, and a prior includes both its ends. Equal ends fix a parameter.
+- A NaN or negative distance, an unknown id and a second report of one proposal are all refused. A first report that comes after its generation has filled is accepted and dropped.
+- If ties make the quantile equal to the current tolerance, the next tolerance is the next kept distance down. If there's none, it's the next float down, so a fit that can't improve runs until its budget or `min_acceptance_rate` stops it.
+- A tolerance is never lowered past the target.
+- A budget smaller than `size` is refused, since no generation could finish.
+- When the budget has been handed out, the fit still waits for the reports that could finish its generation.
+- Once enough close distances are in to fill a generation, nothing more is proposed until the earlier proposals have been reported.
+- If several reasons to stop apply, the first of these is given: the target, the limit on generations, the budget, the acceptance rate.
+- If `size` is no more than the number of parameters, every generation is drawn from the priors.

@@ -1,2 +1,80 @@
 # simfit
-Finds which parameter values could have produced your data, for a model that you can simulate but whose likelihood you can't write down.
+Finds which parameter values could have produced your data, for a model that you can simulate but whose likelihood you can't write down. It hands out proposals, and you report how far each one's simulation is from the data. It keeps the close ones, perturbs them and shrinks the tolerance, one weighted generation after another. The method is approximate Bayesian computation by sequential Monte Carlo (ABC-SMC).
+
+Add it to a Stet project with `stet add PATH/TO/THIS/FOLDER local/simfit`. This program finds the bias of a coin that came up heads 62 times in 100:
+
+```stet
+import random
+import local/simfit { Fit, Options, Prior, Proposal }
+
+fn distance_of(proposal: Proposal) -> F64 {
+  var noise = random.new(proposal.seed), heads = 0
+  for _ in 0..100 { heads += Int(noise.chance(proposal.values[0])) }
+  F64((heads - 62).abs())
+}
+
+fn main() {
+  priors = [Prior { name: "bias", low: 0.0, high: 1.0 }]
+  var fit = Fit.new(priors, Options { size: 1000, budget: 200_000 }, random.new(1))
+  outcome = fit.run(distance_of)
+
+  Console.print("Stopped because {outcome.reason}.")
+  generation = outcome.generation else return
+  for estimate in generation.estimates(0.95) {
+    Console.print("{estimate.name}: {estimate.low.to_fixed(2)} to {estimate.high.to_fixed(2)}")
+  }
+}
+```
+
+demo/main.stet fits an epidemic model to a real outbreak. Build it with `stet build demo/main.stet -o tmp/demo`.
+
+## Running simulations yourself
+To use your own workers, call `propose` and `report` in place of `run`. With `import tasks`, this runs eight at a time:
+
+```stet
+  while fit.outcome() is none {
+    var batch = List<Proposal>()
+    while batch.size < 8 and fit.propose() is some(proposal) { batch.push(proposal) }
+    for i, distance in tasks.map(batch, distance_of) { fit.report(batch[i].id, distance) }
+  }
+```
+
+- Each proposal is charged to the budget, so take only as many as you're ready to simulate. `propose` returns none when the fit has stopped, or needs reports first.
+- Report in any order. The same generator and distances give the same samples, however many workers there are. More workers do spend more of the budget, on proposals that were out when their generation filled.
+- Report `F64.infinity()` for a simulation that failed, which is never kept. Don't do that for one that's merely slow, or fast simulations get their advantage back.
+- `pending()` lists the proposals whose reports may still matter. Run one again if its worker is lost, and cancel any that's no longer listed.
+
+## Priors and options
+A prior is uniform from `low` to `high`, or uniform in the logarithm if it has `scale: :log`.
+
+| Option | Default | Meaning | Reason for stopping |
+|-|-|-|-|
+| `size` | | Samples in each generation | |
+| `budget` | | The most proposals in all | `:budget_exhausted` |
+| `target_tolerance` | 0 | Stop after a generation at this tolerance or below | `:target_reached` |
+| `max_generations` | none | Stop after this many generations | `:generation_limit` |
+| `min_acceptance_rate` | 0 | Give up on a generation that would keep a smaller share of its proposals | `:acceptance_too_low` |
+| `initial_tolerance` | infinity | The first generation's tolerance | |
+| `quantile` | 0.5 | Each later tolerance is this quantile of the last generation's distances | |
+
+## Results
+An `Outcome` has the `reason`, the number of `proposals` spent, and the last complete `generation`, if there is one. `fit.generations` has all of them so far. A generation has its `tolerance` and its `samples`, each with `values`, a `distance` and a `weight`. `estimates(level)` gives each parameter's weighted mean, median and equal-tailed interval.
+
+The samples describe the posterior at that tolerance, which is usually wider than the exact one. Use hundreds of samples or more, and don't trust intervals if `effective_size()` is small.
+
+Weighing a generation takes time in proportion to `size` squared, about 0.2 s for 10,000 samples. If more than about 20 parameters are left unconstrained by the data, the search becomes no more efficient than drawing from the priors.
+
+## What's proved
+For any order of proposals and reports:
+- Every proposal and every sample lies within the priors.
+- Every sample's distance is the one that you reported, and is finite and within its generation's tolerance.
+- The tolerance never rises.
+- Each finished generation has exactly `size` samples. They're its first close proposals in the order that they were handed out, and none was passed over for being slow.
+- No more proposals are handed out than the budget, and it's only called exhausted once all of it is spent.
+- The outcome holds the last finished generation, and a finished generation never changes.
+- A refused report changes nothing.
+
+The proofs cover calls that return, and indexes and counts are checked at run time. These are only tested:
+- The weights, the perturbation and the intervals, against formulas and against models whose posteriors are known.
+- That a generation does finish once its reports are in, that a sample has its own proposal's values, and that the fit stops at the right time and for the right reason.
+- That the samples don't depend on the number of workers.

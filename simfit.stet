@@ -10,17 +10,24 @@ import ./src/options
 import ./src/priors
 import ./src/round
 
+// What a fit starts from.
 pub type Prior = priors.Prior
 pub type Scale = priors.Scale
-pub type PriorError = priors.PriorError
+pub type Options = options.Options
+
+// Running it. Begin with `Fit.new`, and then call either `run`, or `propose` and `report`.
+pub type Fit = fit.Fit
+pub type Proposal = round.Proposal
+
+// What it finds.
+pub type Outcome = fit.Outcome
+pub type StopReason = fit.StopReason
 pub type Generation = generation.Generation
 pub type Sample = generation.Sample
 pub type Estimate = generation.Estimate
 pub type Level = generation.Level
-pub type Options = options.Options
+
+// What it refuses.
+pub type PriorError = priors.PriorError
 pub type OptionError = options.OptionError
-pub type Fit = fit.Fit
-pub type Proposal = round.Proposal
 pub type ReportError = fit.ReportError
-pub type Outcome = fit.Outcome
-pub type StopReason = fit.StopReason
