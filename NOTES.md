@@ -24,3 +24,4 @@
 - Once enough close distances are in to fill a generation, nothing more is proposed until the earlier proposals have been reported.
 - If several reasons to stop apply, the first of these is given: the target, the limit on generations, the budget, the acceptance rate.
 - If `size` is no more than the number of parameters, every generation is drawn from the priors.
+- A parameter is resolved to about one part in 10^16 of its range, so a range over many orders of magnitude needs the log scale.

@@ -40,7 +40,7 @@ To use your own workers, call `propose` and `report` in place of `run`. With `im
 ```
 
 - Each proposal is charged to the budget, so take only as many as you're ready to simulate. `propose` returns none when the fit has stopped, or needs reports first.
-- Report in any order. The same generator and distances give the same samples, however many workers there are. More workers do spend more of the budget, on proposals that were out when their generation filled.
+- Report in any order. The same generator and distances give the same samples, however many workers there are. More workers do spend more of the budget, on proposals that were out when their generation filled, so it may cover fewer generations.
 - Report `F64.infinity()` for a simulation that failed, which is never kept. Don't do that for one that's merely slow, or fast simulations get their advantage back.
 - `pending()` lists the proposals whose reports may still matter. Run one again if its worker is lost, and cancel any that's no longer listed.
 
