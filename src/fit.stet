@@ -85,7 +85,8 @@ pub type Fit {
 // Starts a fit. All of its random numbers come from `rng`.
 pub fn Fit.new(priors: [Prior], options: Options, take rng: Rng) -> Fit
     fails PriorError | OptionError {
-  claim succeeds == (are_valid(priors) and find_invalid(options) is none)
+  claim never panics
+  claim succeeds == (are_valid(priors) and options.are_valid())
   claim if succeeds {
     identical(result.priors, priors) and identical(result.options, options)
   }

@@ -21,6 +21,13 @@ test "bad priors and options are refused" {
   expect start(Options { size: 0, budget: 1 }) fails OptionError.size
 }
 
+test "the largest size and budget start a fit like any other" {
+  most = Int.max_value()
+  var fit = start(Options { size: most, budget: most, max_generations: most })
+  fit.answer([2.0, 1.0])
+  expect fit.outcome() is none and fit.next_id() == 2
+}
+
 test "the tolerance shrinks until a generation finishes at the target" {
   var fit = start(Options { size: 2, budget: each(8, 100), target_tolerance: 1.0 })
   fit.answer([8.0, 4.0, 5.0, 4.0, 0.5, 1.5, 1.0])

@@ -33,8 +33,19 @@ OptionError is Shown {
   fn text(self) -> Text { "{@name} must be {@requirement}" }
 }
 
+internal spec fn Options.are_valid(self) -> Bool {
+  1 <= @size <= @budget
+    and @target_tolerance >= 0.0
+    and @initial_tolerance >= 0.0
+    and 0.0 < @quantile <= 1.0
+    and (if @max_generations is some(limit) { limit >= 1 } else { true })
+    and 0.0 <= @min_acceptance_rate <= 1.0
+}
+
 // Returns the first option that's out of range. A NaN is outside every range.
 pub fn find_invalid(options: Options) -> OptionError? {
+  claim (result is none) == options.are_valid()
+
   if options.size < 1 { return :size }
   if options.budget < options.size { return :budget }
   if not (options.target_tolerance >= 0.0) { return :target_tolerance }

@@ -17,7 +17,7 @@ pub data Draw { proposal: Proposal, position: List<F64> }
 pub data Trial { id: Int, values: List<F64>, position: List<F64>, distance: F64 }
 
 pub type Round {
-  pub readonly size: Size,
+  pub readonly size: Int,
   pub readonly tolerance: F64,
   pub readonly first_id: Int,
   pub readonly next_to_judge: Int,
@@ -46,7 +46,9 @@ pub type Round {
     trial.id == id and identical(@distances.get(id), some(trial.distance))
   }
 
-pub fn Round.new(size: Size, tolerance: F64, first_id: Int) -> Round {
+pub fn Round.new(size: Int, tolerance: F64, first_id: Int) -> Round {
+  require size >= 1
+
   Round { size, tolerance, first_id, next_to_judge: first_id }
 }
 
