@@ -91,6 +91,64 @@ test "many workers get exactly the samples that one does" (
   expect pooled.generations.map(without_ids) == alone.generations.map(without_ids)
 }
 
+// Relies on `pending` as README.md advises. It cancels the simulations that aren't listed, which
+// are then never reported, and runs a listed one again if its worker was lost.
+fn run_unreliable_pool(edit fit: Fit, model: Model, workers: Int, timing_seed: u64) {
+  var busy = List<Proposal>(), timing = random.new(timing_seed)
+  while fit.outcome() is none {
+    pending = fit.pending()
+    busy.retain(proposal => pending.has(proposal))
+    for proposal in pending { busy.push_unique(proposal) }
+    while busy.size < workers and fit.propose() is some(proposal) { busy.push(proposal) }
+    if busy.is_empty() {
+      panic("the fit is waiting for a proposal that it doesn't list")
+    }
+
+    done = busy.swap_remove(timing.below(busy.size))
+    is_lost = timing.chance(0.3)
+    if not is_lost { fit.report(done.id, model.distance(done)) }
+  }
+}
+
+test "lost workers and canceled simulations neither stall a fit nor change its samples" (
+  model: Model,
+  size: Few,
+  workers: Few,
+  seed: u64,
+) {
+  options = Options { size, budget: 100_000, max_generations: 4, min_acceptance_rate: 0.05 }
+  var alone = Fit.new(priors, options, random.new(seed))
+  var pooled = Fit.new(priors, options, random.new(seed))
+  expected = alone.run(proposal => model.distance(proposal))
+  run_unreliable_pool(edit pooled, model, workers, seed)
+
+  expect pooled.outcome()?.reason == expected.reason and pooled.pending().is_empty()
+  expect pooled.generations.map(without_ids) == alone.generations.map(without_ids)
+}
+
+test "a short budget gives the first generations that a long one does" (
+  model: Model,
+  size: Few,
+  spare_budget: u8,
+  workers: Few,
+  seed: u64,
+) {
+  budget = size + Int(spare_budget)
+  var long = Fit.new(priors, Options { size, budget: budget + 50 }, random.new(seed))
+  var short = Fit.new(priors, Options { size, budget }, random.new(seed))
+  _ = long.run(proposal => model.distance(proposal))
+  run_unreliable_pool(edit short, model, workers, seed)
+
+  finished = short.generations.size
+  expect short.generations.map(without_ids) == long.generations[..finished].map(without_ids)
+  expect short.outcome()?.generation == short.generations.last()
+
+  // One worker has no surplus proposals, so it finishes every generation that the budget covers.
+  if workers == 1 {
+    expect finished == long.generations.count(done => done.first_id + done.proposals <= budget)
+  }
+}
+
 // Surplus proposals use up ids, so those do depend on the workers.
 fn without_ids(generation: Generation) -> Generation {
   var stripped = Generation { ..generation, first_id: 0 }
