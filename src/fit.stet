@@ -4,7 +4,7 @@ import random { Rng }
 import ./generation { Generation, Sample }
 import ./options { OptionError, Options, find_invalid, next_tolerance }
 import ./priors { Prior, PriorError, are_valid, are_within, check_priors, values_at }
-import ./round { Draw, Proposal, Round, Trial }
+import ./round { Draw, Proposal, Round, Trial, were_proposed }
 import ./sampler { Sampler }
 
 // If several reasons apply at once, the first of them is given.
@@ -52,6 +52,9 @@ pub type Fit {
   // whose number depends on timing, don't change the proposals of the next.
   rng: Rng,
   seeds: Rng,
+
+  // Every proposal that has been handed out, by id.
+  handed_out: ProofOnly<SpecMap<Int, Proposal>> = proof_only(SpecMap<Int, Proposal>()),
 }
   // The budget is never overspent.
   claim 0 <= @proposals <= @options.budget
@@ -73,12 +76,22 @@ pub type Fit {
   // A fast simulation gains no advantage.
   claim every generation in @generations { generation.is_in_proposal_order(@round.distances) }
 
-  // A distance is never replaced.
+  // A sample has the values of the proposal that was handed out with its id.
+  claim every generation in @generations {
+    every sample in generation.samples { were_proposed(@handed_out, sample.id, sample.values) }
+  }
+
+  // Neither a proposal nor a distance is ever replaced.
+  claim every id, _ in @handed_out { id < @proposals }
   claim every id, _ in @round.distances { id < @proposals and not @running.has(id) }
 
   // The round that's filling will keep those rules too.
   claim are_valid(@priors) and @round.size == @options.size and @round.is_within(@priors)
   claim every _, draw in @running { are_within(draw.proposal.values, @priors) }
+  claim @round.comes_from(@handed_out)
+  claim every id, draw in @running {
+    draw.proposal.id == id and identical(@handed_out.get(id), some(draw.proposal))
+  }
   claim @round.tolerance >= 0.0
   claim if @generations.last() is some(last) { @round.tolerance <= last.tolerance }
 
@@ -117,13 +130,25 @@ pub fn Fit.propose(edit self) -> Proposal? {
   }
 
   claim @proposals == old @proposals + Int(result is not none)
-  claim identical(self, Fit { ..old self, proposals: @proposals, running: @running, rng: @rng })
+  claim identical(@handed_out, match result {
+    some(proposal) => (old @handed_out).with_entry(proposal.id, proposal)
+    none => old @handed_out
+  })
+
+  claim identical(self, Fit {
+    ..old self,
+    proposals: @proposals,
+    running: @running,
+    rng: @rng,
+    handed_out: @handed_out,
+  })
 
   if @round.has_enough() or @limit_reached() is not none { return none }
 
   position = @sampler.draw(edit @rng)
   proposal = Proposal { id: @proposals, values: values_at(@priors, position), seed: @rng.next() }
   @running[proposal.id] = Draw { proposal, position }
+  @handed_out = proof_only(@handed_out.with_entry(proposal.id, proposal))
   @proposals += 1
   proposal
 }
@@ -134,6 +159,7 @@ pub fn Fit.report(edit self, id: Int, distance: F64) fails ReportError {
   claim succeeds == (0 <= id < @proposals and (old @running).has(id) and distance >= 0.0)
   claim if fails { identical(self, old self) }
   claim identical((@priors, @options, @proposals), old (@priors, @options, @proposals))
+  claim identical(@handed_out, old @handed_out)
 
   claim if succeeds {
     identical(@round.distances, (old @round.distances).with_entry(id, distance))

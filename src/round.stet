@@ -90,6 +90,16 @@ pub spec fn Round.is_within(self, priors: [Prior]) -> Bool {
     and every _, trial in @early { are_within(trial.values, priors) }
 }
 
+// Whether every trial that's kept, or may yet be, has the values of its own proposal.
+pub spec fn Round.comes_from(self, handed_out: SpecMap<Int, Proposal>) -> Bool {
+  (every trial in @kept { were_proposed(handed_out, trial.id, trial.values) })
+    and every _, trial in @early { were_proposed(handed_out, trial.id, trial.values) }
+}
+
+pub spec fn were_proposed(handed_out: SpecMap<Int, Proposal>, id: Int, values: [F64]) -> Bool {
+  handed_out.get(id) is some(proposal) and identical(proposal.values, values)
+}
+
 // An infinite distance marks a simulation that failed, so even an infinite tolerance rejects it.
 fn is_close(distance: F64, tolerance: F64) -> Bool {
   distance.is_finite() and distance <= tolerance
