@@ -68,10 +68,14 @@ pub type Fit {
     }
   }
 
-  // The tolerance never rises.
+  // The tolerance starts where the user asked, and always falls, but never past the target.
+  claim if @generations.first() is some(first) { first.tolerance == @options.initial_tolerance }
   claim every i in 1..@generations.size {
-    @generations[i].tolerance <= @generations[i - 1].tolerance
+    @options.target_tolerance <= @generations[i].tolerance < @generations[i - 1].tolerance
   }
+
+  // The limit on generations is never passed.
+  claim if @options.max_generations is some(limit) { @generations.size <= limit }
 
   // A fast simulation gains no advantage.
   claim every generation in @generations { generation.is_in_proposal_order(@round.distances) }
@@ -93,7 +97,20 @@ pub type Fit {
     draw.proposal.id == id and identical(@handed_out.get(id), some(draw.proposal))
   }
   claim @round.tolerance >= 0.0
-  claim if @generations.last() is some(last) { @round.tolerance <= last.tolerance }
+  claim @options.are_valid()
+  claim match @generations.last() {
+    none => @round.tolerance == @options.initial_tolerance
+    some(last) if @round.is_full() => @round.tolerance == last.tolerance
+    some(last) => @options.target_tolerance <= @round.tolerance < last.tolerance
+  }
+
+  // A round that fills becomes a generation at once, and is only left in place if it was the last.
+  claim @round.is_full()
+    == (has_reached_target(@generations, @options) or @options.max_generations == @generations.size)
+
+spec fn has_reached_target(generations: [Generation], options: Options) -> Bool {
+  generations.last() is some(last) and last.tolerance <= options.target_tolerance
+}
 
 // Starts a fit. All of its random numbers come from `rng`.
 pub fn Fit.new(priors: [Prior], options: Options, take rng: Rng) -> Fit
@@ -182,7 +199,18 @@ pub fn Fit.report(edit self, id: Int, distance: F64) fails ReportError {
 
   had_stopped = @round.is_full()
   @round.record(Trial { id, values: draw.proposal.values, position: draw.position, distance })
-  if @round.is_full() and not had_stopped { @finish_generation() }
+  if had_stopped or not @round.is_full() { return }
+
+  // The round has just filled, so weigh its trials, and start the next unless that was the last.
+  positions = @round.kept.map(trial => trial.position)
+  weights = @sampler.weigh(positions)
+  @generations.push(generation_of(@round, @priors, weights))
+  if goal_reached(@options, @round.tolerance, @generations.size) is not none { return }
+
+  tolerance = next_tolerance(@options, @round.tolerance, @round.kept.map(trial => trial.distance))
+  @round = @round.next(tolerance, first_id: @proposals)
+  @sampler = Sampler.around(positions, weights)
+  @rng = random.new(@seeds.next())
 }
 
 // Returns the proposals whose reports may still matter, oldest first. If a worker is lost, this is
@@ -237,21 +265,6 @@ fn Fit.limit_reached(self) -> StopReason? {
 fn goal_reached(options: Options, tolerance: F64, generation_count: Int) -> StopReason? {
   if tolerance <= options.target_tolerance { return :target_reached }
   if options.max_generations == generation_count { :generation_limit } else { none }
-}
-
-// Weighs the full round's trials, and starts the next round unless that was the last.
-fn Fit.finish_generation(edit self) {
-  proved require @round.is_full()
-
-  positions = @round.kept.map(trial => trial.position)
-  weights = @sampler.weigh(positions)
-  @generations.push(generation_of(@round, @priors, weights))
-  if goal_reached(@options, @round.tolerance, @generations.size) is not none { return }
-
-  tolerance = next_tolerance(@options, @round.tolerance, @round.kept.map(trial => trial.distance))
-  @round = @round.next(tolerance, first_id: @proposals)
-  @sampler = Sampler.around(positions, weights)
-  @rng = random.new(@seeds.next())
 }
 
 fn generation_of(round: Round, priors: [Prior], weights: [F64]) -> Generation {
