@@ -85,7 +85,8 @@ pub type Fit {
     every sample in generation.samples { were_proposed(@handed_out, sample.id, sample.values) }
   }
 
-  // Neither a proposal nor a distance is ever replaced.
+  // Neither a proposal nor a distance is ever lost or replaced.
+  claim every id in 0..@proposals { @running.has(id) or @round.distances.has(id) }
   claim every id, _ in @handed_out { id < @proposals }
   claim every id, _ in @round.distances { id < @proposals and not @running.has(id) }
 
@@ -96,6 +97,7 @@ pub type Fit {
   claim every id, draw in @running {
     draw.proposal.id == id and identical(@handed_out.get(id), some(draw.proposal))
   }
+  claim 0 <= @round.first_id and @round.next_to_judge <= @proposals
   claim @round.tolerance >= 0.0
   claim @options.are_valid()
   claim match @generations.last() {
@@ -105,11 +107,22 @@ pub type Fit {
   }
 
   // A round that fills becomes a generation at once, and is only left in place if it was the last.
-  claim @round.is_full()
-    == (has_reached_target(@generations, @options) or @options.max_generations == @generations.size)
+  claim @round.is_full() == has_met_goal(@generations, @options)
+
+spec fn has_met_goal(generations: [Generation], options: Options) -> Bool {
+  has_reached_target(generations, options)
+    or (options.max_generations is some(limit) and generations.size >= limit)
+}
 
 spec fn has_reached_target(generations: [Generation], options: Options) -> Bool {
   generations.last() is some(last) and last.tolerance <= options.target_tolerance
+}
+
+// Whether this is a proposal of the generation that's filling, and hasn't been reported.
+spec fn Fit.is_waiting_for(self, id: Int) -> Bool {
+  not has_met_goal(@generations, @options)
+    and @round.first_id <= id < @proposals
+    and not @round.distances.has(id)
 }
 
 // Starts a fit. All of its random numbers come from `rng`.
@@ -190,6 +203,13 @@ pub fn Fit.report(edit self, id: Int, distance: F64) fails ReportError {
       and (@round.is_full() or @round.first_id == @proposals)
   }
 
+  // A proposal that isn't pending can be canceled: its report changes no generation, and it never
+  // becomes pending again.
+  claim (old self).is_waiting_for(id) or identical(@generations, old @generations)
+  claim every other in 0..@proposals {
+    if @is_waiting_for(other) { (old self).is_waiting_for(other) }
+  }
+
   // A finished generation is never changed or lost.
   claim identical(@generations.first_items(old @generations.size), old @generations)
 
@@ -216,6 +236,18 @@ pub fn Fit.report(edit self, id: Int, distance: F64) fails ReportError {
 // Returns the proposals whose reports may still matter, oldest first. If a worker is lost, this is
 // what has to be run again. Any other simulation that's still running can be canceled.
 pub fn Fit.pending(self) -> List<Proposal> {
+  claim every id in 0..@proposals {
+    if @is_waiting_for(id) {
+      any proposal in result { proposal.id == id }
+    }
+  }
+
+  claim every proposal in result {
+    @is_waiting_for(proposal.id) and identical(@handed_out.get(proposal.id), some(proposal))
+  }
+
+  claim every i in 1..result.size { result[i - 1].id < result[i].id }
+
   @running
     .filter_map((id, draw) => if @round.has_use_for(id) { some(draw.proposal) } else { none })
     .sorted_by(proposal => proposal.id)

@@ -46,6 +46,13 @@ pub type Round {
     trial.id == id and identical(@distances.get(id), some(trial.distance))
   }
 
+  // Until the round is full, a report only goes unjudged if an earlier one hasn't come yet.
+  claim if @kept.size < @size {
+    every id, _ in @distances {
+      id < @next_to_judge or (id > @next_to_judge and @early.has(id))
+    }
+  }
+
 pub fn Round.new(size: Int, tolerance: F64, first_id: Int) -> Round {
   require size >= 1
 
@@ -54,6 +61,8 @@ pub fn Round.new(size: Int, tolerance: F64, first_id: Int) -> Round {
 
 // Returns the empty round that follows this one.
 pub fn Round.next(self, tolerance: F64, first_id: Int) -> Round {
+  proved require every id, _ in @distances { id < first_id }
+
   Round { ..Round.new(@size, tolerance, first_id), distances: @distances }
 }
 
@@ -69,8 +78,9 @@ pub fn Round.has_enough(self) -> Bool { @close_count >= @size }
 pub fn Round.record(edit self, take trial: Trial) {
   proved require not @distances.has(trial.id)
 
+  is_surplus = not @has_use_for(trial.id)
   @distances = proof_only(@distances.with_entry(trial.id, trial.distance))
-  if not @has_use_for(trial.id) { return }
+  if is_surplus { return }
 
   if is_close(trial.distance, @tolerance) { @close_count += 1 }
   @early[trial.id] = trial
