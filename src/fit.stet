@@ -4,7 +4,7 @@ import random { Rng }
 import ./generation { Generation, Sample }
 import ./options { OptionError, Options, find_invalid, next_tolerance }
 import ./priors { Prior, PriorError, are_valid, are_within, check_priors, values_at }
-import ./round { Draw, Proposal, Round, Trial, were_proposed }
+import ./round { Draw, Proposal, Round, Trial, close_reports, were_proposed }
 import ./sampler { Sampler }
 
 // If several reasons apply at once, the first of them is given.
@@ -125,6 +125,41 @@ spec fn Fit.is_waiting_for(self, id: Int) -> Bool {
     and not @round.distances.has(id)
 }
 
+spec fn Fit.is_waiting(self) -> Bool {
+  any id in 0..@proposals { @is_waiting_for(id) }
+}
+
+// Whether the fit wants another generation, and has too few close reports to fill it.
+spec fn Fit.is_short_of_samples(self) -> Bool {
+  not has_met_goal(@generations, @options)
+    and close_reports(@round.distances, @round.first_id, @round.tolerance) < @options.size
+}
+
+// Whether the generation that's filling would keep too small a share if it took another proposal.
+spec fn Fit.is_rate_too_low(self) -> Bool {
+  @proposals < @options.budget
+    and F64(@options.size) / F64(@proposals - @round.first_id + 1) < @options.min_acceptance_rate
+}
+
+spec fn Fit.has_stopped(self) -> Bool {
+  has_met_goal(@generations, @options)
+    or (not @is_waiting() and (@proposals == @options.budget or @is_rate_too_low()))
+}
+
+// Whether an outcome holds the last generation, and gives the first reason that's true.
+spec fn Fit.has_ended_with(self, outcome: Outcome) -> Bool {
+  has_given_up = @is_short_of_samples() and not @is_waiting()
+  identical(outcome.generation, @generations.last())
+    and outcome.proposals == @proposals
+    and match outcome.reason {
+      :target_reached => has_reached_target(@generations, @options)
+      :generation_limit => @options.max_generations == @generations.size
+        and not has_reached_target(@generations, @options)
+      :budget_exhausted => has_given_up and @proposals == @options.budget
+      :acceptance_too_low => has_given_up and @is_rate_too_low()
+    }
+}
+
 // Starts a fit. All of its random numbers come from `rng`.
 pub fn Fit.new(priors: [Prior], options: Options, take rng: Rng) -> Fit
     fails PriorError | OptionError {
@@ -159,6 +194,13 @@ pub fn Fit.propose(edit self) -> Proposal? {
     are_within(proposal.values, @priors) and proposal.id == old @proposals
   }
 
+  claim (result is not none)
+    == old (@is_short_of_samples() and @proposals < @options.budget and not @is_rate_too_low())
+
+  // A fit never stalls, and one that has stopped spends nothing more.
+  claim if result is none { @has_stopped() or @is_waiting() }
+  claim if (old self).has_stopped() { identical(self, old self) }
+
   claim @proposals == old @proposals + Int(result is not none)
   claim identical(@handed_out, match result {
     some(proposal) => (old @handed_out).with_entry(proposal.id, proposal)
@@ -173,6 +215,7 @@ pub fn Fit.propose(edit self) -> Proposal? {
     handed_out: @handed_out,
   })
 
+  proof waits_for_first_unjudged(self)
   if @round.has_enough() or @limit_reached() is not none { return none }
 
   position = @sampler.draw(edit @rng)
@@ -209,6 +252,9 @@ pub fn Fit.report(edit self, id: Int, distance: F64) fails ReportError {
   claim every other in 0..@proposals {
     if @is_waiting_for(other) { (old self).is_waiting_for(other) }
   }
+
+  // A late report doesn't change the outcome.
+  claim if (old self).has_stopped() { identical(@outcome(), (old self).outcome()) }
 
   // A finished generation is never changed or lost.
   claim identical(@generations.first_items(old @generations.size), old @generations)
@@ -255,9 +301,10 @@ pub fn Fit.pending(self) -> List<Proposal> {
 
 // Returns the result once the fit has stopped, and none until then.
 pub fn Fit.outcome(self) -> Outcome? {
-  claim if result is some(outcome) { identical(outcome.generation, @generations.last()) }
-  claim if result?.reason == :budget_exhausted { @proposals == @options.budget }
+  claim (result is not none) == @has_stopped()
+  claim if result is some(outcome) { @has_ended_with(outcome) }
 
+  proof waits_for_first_unjudged(self)
   reason = try @stop_reason()
   Outcome { reason, generation: @generations.last(), proposals: @proposals }
 }
@@ -309,5 +356,19 @@ fn generation_of(round: Round, priors: [Prior], weights: [F64]) -> Generation {
     }),
     first_id: round.first_id,
     proposals: round.next_to_judge - round.first_id,
+  }
+}
+
+// If a fit is waiting for anything, it's waiting for the first proposal that it hasn't judged.
+// Otherwise all of its close reports have been kept, and they weren't enough.
+proof fn waits_for_first_unjudged(fit: Fit) {
+  spec next = fit.round.next_to_judge
+
+  claim if not fit.round.is_full() {
+    if next < fit.proposals {
+      fit.is_waiting_for(next) and fit.is_waiting()
+    } else {
+      not fit.is_waiting() and fit.is_short_of_samples()
+    }
   }
 }

@@ -53,6 +53,21 @@ pub type Round {
     }
   }
 
+  // The count agrees with the trials, and with what was reported.
+  claim every id, _ in @early { id >= @next_to_judge }
+  claim @close_count
+    == @kept.size + @early.values().count(trial => is_close(trial.distance, @tolerance))
+  claim if @kept.size < @size {
+    @close_count == close_reports(@distances, @first_id, @tolerance)
+  }
+
+// Returns how many proposals, from `first_id` on, have been reported within this tolerance.
+pub spec fn close_reports(distances: SpecMap<Int, F64>, first_id: Int, tolerance: F64) -> Int {
+  distances.entry_list().count(report => {
+    report.key >= first_id and report.value.is_finite() and report.value <= tolerance
+  })
+}
+
 pub fn Round.new(size: Int, tolerance: F64, first_id: Int) -> Round {
   require size >= 1
 
