@@ -313,13 +313,58 @@ pub fn Fit.outcome(self) -> Outcome? {
 // `distance_of` fails, nothing is lost, and calling this again carries on from that proposal.
 pub fn Fit.run<E>(edit self, distance_of: fn(Proposal) -> F64 fails E) -> Outcome
     fails E | ReportError {
-  for proposal in @pending() {
-    if @round.has_use_for(proposal.id) { @report(proposal.id, distance_of(proposal)) }
+  claim if succeeds {
+    @has_ended_with(result) and identical(@outcome(), some(result))
   }
 
-  while @propose() is some(proposal) { @report(proposal.id, distance_of(proposal)) }
+  claim identical((@priors, @options), old (@priors, @options))
+  claim identical(@generations.first_items(old @generations.size), old @generations)
 
+  // It only fails if the simulator does, or gives something that isn't a distance.
+  claim if fails {
+    measure failed _ or (last measure returned measured and not (measured >= 0.0))
+  } except [distance_of]
+
+  // Each distance is reported for the proposal that it was measured from.
+  claim before Fit.report(fit, id, distance) {
+    last measure(proposal, _) returned measured
+      and identical(fit.handed_out.get(id), some(proposal))
+      and identical(measured, distance)
+  } except [distance_of]
+
+  // Every simulation has been charged to the budget.
+  claim measure.calls.size
+    <= (old self).pending().size + old (@options.budget - @proposals) except [distance_of]
+
+  pending = @pending()
+  for done, proposal in pending {
+    invariant measure.calls.size <= done and @proposals == old @proposals
+    invariant identical(@handed_out, old @handed_out)
+    invariant every i in done..pending.size { @running.has(pending[i].id) }
+    invariant every id in 0..@proposals {
+      if @is_waiting_for(id) {
+        any i in done..pending.size { pending[i].id == id }
+      }
+    }
+
+    if @round.has_use_for(proposal.id) { @report(proposal.id, measure(proposal, distance_of)) }
+  }
+
+  while @propose() is some(proposal) {
+    invariant measure.calls.size <= pending.size + @proposals - old @proposals
+    invariant not @is_waiting()
+
+    @report(proposal.id, measure(proposal, distance_of))
+  }
+
+  // So the panic below can't happen.
+  prove @has_stopped()
   @outcome() else panic("a fit with nothing to propose or to wait for has stopped")
+}
+
+// This gives the user's function a name that claims can refer to.
+fn measure<E>(proposal: Proposal, distance_of: fn(Proposal) -> F64 fails E) -> F64 fails E {
+  distance_of(proposal)
 }
 
 fn Fit.stop_reason(self) -> StopReason? {

@@ -127,6 +127,20 @@ test "a run carries on from where its simulator failed" {
   expect interrupted.run(proposal => proposal.values[1]) == expected
 }
 
+test "a run refuses a bad distance, and carries on from that proposal" {
+  options = Options { size: 5, budget: 60 }
+  bad = each(-1.0, F64.nan())
+  var steady = start(options), interrupted = start(options)
+  expect interrupted.run(proposal => if proposal.id == 17 {
+    bad
+  } else {
+    proposal.values[1]
+  }) fails :invalid_distance(17)
+
+  expected = steady.run(proposal => proposal.values[1])
+  expect interrupted.run(proposal => proposal.values[1]) == expected
+}
+
 test "a run doesn't simulate pending proposals that turn out to be surplus" {
   var fit = start(Options { size: 2, budget: 7 }), simulated = List<Int>()
   for _ in 0..5 { _ = fit.propose() }
