@@ -113,6 +113,24 @@ test "a bad report is refused, and can be put right" {
   expect fit.generations.map(generation => generation.samples[0].distance) == [1.0]
 }
 
+test "no proposal repeats another's seed or values, even with another generator" {
+  // With so few samples, every generation is drawn from the priors.
+  options = Options { size: 2, budget: 50 }
+  var seeds = Set<u64>(), values = Set<u64>()
+  for first_seed in [u64(1), 2] {
+    var fit = Fit.new(two_priors, options, random.new(first_seed))
+    _ = fit.run(proposal => {
+      seeds.add(proposal.seed)
+      values.add(proposal.values[0].bits())
+      F64(100 - proposal.id)
+    })
+
+    expect fit.generations.size == 25
+  }
+
+  expect seeds.size == 100 and values.size == 100
+}
+
 data Crashed {}
 
 test "a run carries on from where its simulator failed" {
