@@ -15,6 +15,11 @@ test "estimates follow the weights, and not the number of samples" {
   expect (whole.low, whole.high) == (1.0, 16.0)
 }
 
+test "an interval covers 95% by default" {
+  estimate = generation_of(List.filled_by(101, i => (F64(i), 1.0 / 101.0))).estimates()[0]
+  expect (estimate.low, estimate.median, estimate.high) == (2.0, 50.0, 98.0)
+}
+
 test "samples that all agree give exactly their value" {
   size = each(1, 3, 7, 10)
   estimate = generation_of(List.filled(size, (0.1, 1.0 / F64(size)))).estimates()[0]

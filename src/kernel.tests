@@ -35,6 +35,20 @@ test "a step's density is the bivariate normal's" {
   expect (kernel.log_peak() - drop).exp().is_near(expected, 1e-6)
 }
 
+test "whitening a step gives back its noise, in any number of dimensions" {
+  dimensions = each(1..=6)
+  var rng = random.new(1)
+  positions = List.filled_by(10, _ => List.filled_by(dimensions, _ => rng.float() / 100.0))
+  kernel = Kernel.of(positions, List.filled(10, 0.1)) else panic("ten points span six dimensions")
+
+  var replay = copy rng
+  start = List.filled(dimensions, 0.5)
+  end = kernel.perturb(start, edit rng) else panic("the edge is 70 deviations away")
+  for i in 0..dimensions {
+    expect (kernel.whiten(end)[i] - kernel.whiten(start)[i]).is_near(replay.normal(), 1e-9)
+  }
+}
+
 test "a population on a line is perturbed along that line" {
   kernel = Kernel.of([[0.49, 0.51], [0.5, 0.5], [0.51, 0.49]], [0.25, 0.5, 0.25])
     else panic("padding gives the line some width")

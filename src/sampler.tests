@@ -5,6 +5,27 @@ fn Sampler.draw_many(self, count: Size) -> List<List<F64>> {
   List.filled_by(count, _ => @draw(edit rng))
 }
 
+test "draws from the prior fill the cube evenly, right up to its faces" {
+  positions = Sampler.of_prior(3).draw_many(20_000)
+
+  // Each margin is four standard errors.
+  for i in 0..3 {
+    var slices = [0; 50]
+    for at in positions {
+      slices[(at[i] * 50.0).to_int() else panic("it's a number")] += 1
+    }
+
+    expect slices.all(count => (count - 400).abs() < 80)
+  }
+
+  expect (positions.count(at => at.all(x => x < 0.5)) - 2_500).abs() < 190
+}
+
+test "as many draws come from the prior as the weights allow for" {
+  positions = Sampler.around([[0.5], [0.500001]], [0.5, 0.5]).draw_many(100_000)
+  expect (positions.count(at => not at[0].is_near(0.5, 1e-4)) - 100).abs() < 40
+}
+
 test "weighted draws are uniform again, though the parents crowd into a corner" {
   sampler = Sampler.around([[0.0, 0.0], [0.9, 0.5], [0.4, 0.9]], [0.7, 0.2, 0.1])
   positions = sampler.draw_many(20_000)
