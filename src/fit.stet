@@ -392,6 +392,12 @@ fn goal_reached(options: Options, tolerance: F64, generation_count: Int) -> Stop
 }
 
 fn generation_of(round: Round, priors: [Prior], weights: [F64]) -> Generation {
+  claim result.is_in_proposal_order(round.distances)
+  claim result.samples.size == round.kept.size and every i, sample in result.samples {
+    trial = round.kept[i]
+    identical((sample.id, sample.values, sample.distance), (trial.id, trial.values, trial.distance))
+  }
+
   Generation {
     names: priors.map(prior => prior.name),
     tolerance: round.tolerance,

@@ -29,6 +29,9 @@ pub fn Sampler.around(take positions: List<List<F64>>, take weights: List<F64>) 
 
 // Returns a position in the unit cube.
 pub fn Sampler.draw(self, edit rng: Rng) -> List<F64> {
+  // Values are clamped to their priors, so a stray position would pile up at an end unnoticed.
+  claim every coordinate in result { 0.0 <= coordinate <= 1.0 }
+
   if @parents is some(parents) {
     // Each try picks its parent again. Then leaving out what's beyond the cube scales every density
     // by the same amount, which `weigh` can ignore.
