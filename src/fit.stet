@@ -194,6 +194,7 @@ pub fn Fit.propose(edit self) -> Proposal? {
     are_within(proposal.values, @priors) and proposal.id == old @proposals
   }
 
+  claim if result is some(proposal) { @running.has(proposal.id) and @is_waiting_for(proposal.id) }
   claim (result is not none)
     == old (@is_short_of_samples() and @proposals < @options.budget and not @is_rate_too_low())
 
@@ -233,6 +234,9 @@ pub fn Fit.report(edit self, id: Int, distance: F64) fails ReportError {
   claim if fails { identical(self, old self) }
   claim identical((@priors, @options, @proposals), old (@priors, @options, @proposals))
   claim identical(@handed_out, old @handed_out)
+  claim every other: Int {
+    other == id or @running.has(other) == (old @running).has(other)
+  }
 
   claim if succeeds {
     identical(@round.distances, (old @round.distances).with_entry(id, distance))
@@ -294,9 +298,15 @@ pub fn Fit.pending(self) -> List<Proposal> {
 
   claim every i in 1..result.size { result[i - 1].id < result[i].id }
 
-  @running
-    .filter_map((id, draw) => if @round.has_use_for(id) { some(draw.proposal) } else { none })
-    .sorted_by(proposal => proposal.id)
+  waiting = @running.filter_map((id, draw) => if @round.has_use_for(id) {
+    some(draw.proposal)
+  } else {
+    none
+  })
+
+  // No id is listed twice, so sorting puts them in strict order.
+  prove waiting.all_distinct(proposal => proposal.id)
+  waiting.sorted_by(proposal => proposal.id)
 }
 
 // Returns the result once the fit has stopped, and none until then.
