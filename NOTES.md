@@ -8,18 +8,21 @@
 ## Rules that must always hold
 1. Every proposal that I'm given, and every sample that's kept, lies within my priors.
 2. Every kept sample's distance is within its generation's tolerance.
-3. The tolerance never rises from one generation to the next.
+3. The tolerance starts at `initial_tolerance`, and never rises from one generation to the next.
 4. Each finished generation has exactly as many samples as I asked for.
 5. A generation's samples are the first close proposals in the order that they were handed out, so a fast simulation gains no advantage.
 6. I'm never asked for more simulations than my budget, and when it runs out I get the last complete generation.
 7. The weights undo the bias of the search, so the samples and intervals describe the posterior at that tolerance.
+8. A sample has the values that I was given with its id, and the distance that I reported for it.
+9. If I report whatever is pending and cancel the rest, the fit never stalls.
+10. The reason for stopping is true, and an outcome never changes once it's given.
 
 ## Other rules
 - A distance that equals the tolerance is kept, and a prior includes both its ends. Equal ends fix a parameter.
 - A NaN or negative distance, an unknown id and a second report of one proposal are all refused. A first report that comes after its generation has filled is accepted and dropped.
 - If ties make the quantile equal to the current tolerance, the next tolerance is the next kept distance down. If there's none, it's the next float down, so a fit that can't improve runs until its budget or `min_acceptance_rate` stops it.
 - A tolerance is never lowered past the target.
-- A budget smaller than `size` is refused, since no generation could finish.
+- A budget smaller than `size` is refused, since no generation could finish. Neither has an upper limit, and memory is only taken as proposals are made.
 - When the budget has been handed out, the fit still waits for the reports that could finish its generation.
 - Once enough close distances are in to fill a generation, nothing more is proposed until the earlier proposals have been reported.
 - If several reasons to stop apply, the first of these is given: the target, the limit on generations, the budget, the acceptance rate.

@@ -65,16 +65,23 @@ The samples describe the posterior at that tolerance, which is usually wider tha
 Weighing a generation takes time in proportion to `size` squared, about 0.2 s for 10,000 samples. If more than about 20 parameters are left unconstrained by the data, the search becomes no more efficient than drawing from the priors.
 
 ## What's proved
-For any order of proposals and reports:
+`Fit.new` accepts exactly the valid priors and options, and never panics. After that, for any order of proposals and reports:
 - Every proposal and every sample lies within the priors.
-- Every sample's distance is the one that you reported, and is finite and within its generation's tolerance.
-- The tolerance never rises.
-- Each finished generation has exactly `size` samples. They're its first close proposals in the order that they were handed out, and none was passed over for being slow.
-- No more proposals are handed out than the budget, and it's only called exhausted once all of it is spent.
-- The outcome holds the last finished generation, and a finished generation never changes.
+- Every sample has the values that were handed out with its id, and the distance that you reported, which is finite and within its generation's tolerance.
+- The first generation's tolerance is `initial_tolerance`. Each later one is lower, but not below the target.
+- Each finished generation has exactly `size` samples. They're its first close proposals in the order that they were handed out, and none was passed over for being slow. A finished generation never changes.
+- No more proposals are handed out than the budget, and no more generations finish than `max_generations`.
+- `pending()` lists exactly the unreported proposals of the generation that's filling, oldest first. A report of any other changes no generation.
+- A fit can't stall: if `propose` returns none, there's an outcome or a pending proposal.
+- There's an outcome exactly when the target or the limit on generations has been reached, or when nothing is pending and the budget or the acceptance rate allows no more proposals. It holds the last finished generation, and no later call changes it.
+- Its reason is true. `:budget_exhausted` means that the whole budget was handed out, and that all the proposals since the last generation finished were reported, with too few close ones to fill another.
+- `run` returns that outcome, and reports each distance for the proposal that it was measured from. It simulates no more than what was pending plus the rest of the budget, and only fails if your function does, or returns a NaN or a negative number.
 - A refused report changes nothing.
 
-The proofs cover calls that return, and indexes and counts are checked at run time. These are only tested:
-- The weights, the perturbation and the intervals, against formulas and against models whose posteriors are known.
-- That a generation does finish once its reports are in, that a sample has its own proposal's values, and that the fit stops at the right time and for the right reason.
-- That the samples don't depend on the number of workers.
+Apart from `Fit.new`, the proofs cover calls that return. They don't show that a call ends, and drawing a proposal retries at random until it's in range. `run` is proved for any function that can't fail or that fails with an Int, and passes other failures on by the same code. Indexes and counts are checked at run time, as is that no proposed value is a NaN.
+
+These are only tested:
+- That draws follow the priors, and the weights, the perturbation and the intervals, against formulas and against models whose posteriors are known.
+- That each later tolerance is the right quantile, and a generation's count of `proposals`, against a plain model of the whole fit.
+- That the samples don't depend on the number of workers, or on losing some.
+- That extreme priors, and samples that shrink to a point, cause no panic and no NaN.
