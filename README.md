@@ -73,7 +73,7 @@ Weighing a generation takes time in proportion to `size` squared, about 0.2 s fo
 - No more proposals are handed out than the budget, and no more generations finish than `max_generations`.
 - `pending()` lists exactly the unreported proposals of the generation that's filling, oldest first. A report of any other changes no generation.
 - A fit can't stall: if `propose` returns none, there's an outcome or a pending proposal.
-- There's an outcome exactly when the target or the limit on generations has been reached, or when nothing is pending and the budget or the acceptance rate allows no more proposals. It holds the last finished generation, and no later call changes it.
+- There's an outcome exactly when the target or the limit on generations has been reached, or when nothing is pending and the budget or the acceptance rate allows no more proposals. It holds the last finished generation, and a late report doesn't change it.
 - Its reason is true. `:budget_exhausted` means that the whole budget was handed out, and that all the proposals since the last generation finished were reported, with too few close ones to fill another.
 - `run` returns that outcome, and reports each distance for the proposal that it was measured from. It simulates no more than what was pending plus the rest of the budget, and only fails if your function does, or returns a NaN or a negative number.
 - A refused report changes nothing.

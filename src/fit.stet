@@ -349,6 +349,8 @@ pub fn Fit.run<E>(edit self, distance_of: fn(Proposal) -> F64 fails E) -> Outcom
   pending = @pending()
   for done, proposal in pending {
     invariant measure.calls.size <= done and @proposals == old @proposals
+
+    // The rest of the list is still out as it was, and is all that the fit can be waiting for.
     invariant identical(@handed_out, old @handed_out)
     invariant every i in done..pending.size { @running.has(pending[i].id) }
     invariant every id in 0..@proposals {
@@ -362,7 +364,7 @@ pub fn Fit.run<E>(edit self, distance_of: fn(Proposal) -> F64 fails E) -> Outcom
 
   while @propose() is some(proposal) {
     invariant measure.calls.size <= pending.size + @proposals - old @proposals
-    invariant not @is_waiting()
+    invariant not @is_waiting()  // Each proposal is reported before the next is taken.
 
     @report(proposal.id, measure(proposal, distance_of))
   }
