@@ -1,7 +1,7 @@
 // A parameter whose prior has equal ends is a constant, and should cost a fit nothing.
 
 import random
-import simfit { Fit, Options, Prior }
+import simfit { Fit, Generation, Options, Prior, Proposal, Sample, Scale }
 
 fn constant(value: F64) -> Prior { Prior { name: "constant", low: value, high: value } }
 
@@ -17,4 +17,61 @@ test "one unknown among 25 constants gets its whole interval" {
   x = generation.estimates(0.95)[25]
   expect x.low.is_near(-0.00095, 0.0001) and x.high.is_near(0.00095, 0.0001)
   expect generation.effective_size() > 190.0
+}
+
+type Few = Int where 0 <= it <= 3
+
+// Returns all that a fit hands out and finds, apart from the values of its constants.
+fn fit_unknowns(priors: [Prior], size: Int, seed: u64) -> (List<Proposal>, List<Generation>) {
+  var fit = Fit.new(priors, Options { size, budget: 100 }, random.new(seed))
+  var proposals = List<Proposal>()
+  _ = fit.run(proposal => {
+    values = of_unknowns(proposal.values, priors)
+    proposals.push(Proposal { ..proposal, values })
+    var noise = random.new(proposal.seed)
+    (values.sum() + noise.normal()).abs()
+  })
+
+  generations = fit.generations.map(generation => Generation {
+    ..generation,
+    names: generation.names.filter(name => name != "constant"),
+    samples: generation.samples.map(sample => {
+      Sample { ..sample, values: of_unknowns(sample.values, priors) }
+    }),
+  })
+
+  (proposals, generations)
+}
+
+fn of_unknowns(values: [F64], priors: [Prior]) -> List<F64> {
+  var unknowns = List<F64>()
+  for i, prior in priors {
+    if prior.name != "constant" { unknowns.push(values[i]) }
+  }
+
+  unknowns
+}
+
+test "constants change nothing else about a fit, wherever they are" (
+  unknowns: Few,
+  more_constants: Few,
+  seed: u64,
+) {
+  var rng = random.new(seed)
+  size = 1 + rng.below(10)
+
+  // There has to be a prior, even if nothing is unknown.
+  plain = if unknowns == 0 {
+    [constant(0.0)]
+  } else {
+    List.filled_by(unknowns, i => Prior { name: "x{i}", low: -1.0, high: 1.0 + F64(i) })
+  }
+
+  var padded = copy plain
+  for _ in 0..=more_constants {
+    scale: Scale = if rng.chance(0.5) { :log } else { :linear }
+    padded.insert(rng.below(padded.size + 1), Prior { ..constant(1.0 + rng.float()), scale })
+  }
+
+  expect fit_unknowns(padded, size, seed) == fit_unknowns(plain, size, seed)
 }
