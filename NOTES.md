@@ -18,7 +18,7 @@
 10. The reason for stopping is true, and an outcome never changes once it's given.
 
 ## Other rules
-- A distance that equals the tolerance is kept, and a prior includes both its ends. Equal ends fix a parameter.
+- A distance that equals the tolerance is kept, and a prior includes both its ends. Equal ends fix a parameter, which then has no effect on the search.
 - A NaN or negative distance, an unknown id and a second report of one proposal are all refused. A first report that comes after its generation has filled is accepted and dropped.
 - If ties make the quantile equal to the current tolerance, the next tolerance is the next kept distance down. If there's none, it's the next float down, so a fit that can't improve runs until its budget or `min_acceptance_rate` stops it.
 - A tolerance is never lowered past the target.
@@ -26,5 +26,5 @@
 - When the budget has been handed out, the fit still waits for the reports that could finish its generation.
 - Once enough close distances are in to fill a generation, nothing more is proposed until the earlier proposals have been reported.
 - If several reasons to stop apply, the first of these is given: the target, the limit on generations, the budget, the acceptance rate.
-- If `size` is no more than the number of parameters, every generation is drawn from the priors.
+- If `size` is no more than the number of parameters that aren't fixed, every generation is drawn from the priors.
 - A parameter is resolved to about one part in 10^16 of its range, so a range over many orders of magnitude needs the log scale.

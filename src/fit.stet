@@ -3,7 +3,7 @@
 import random { Rng }
 import ./generation { Generation, Sample }
 import ./options { OptionError, Options, find_invalid, next_tolerance }
-import ./priors { Prior, PriorError, are_valid, are_within, check_priors, values_at }
+import ./priors { Prior, PriorError, are_valid, are_within, check_priors, dimensions_of, values_at }
 import ./round { Draw, Proposal, Round, Trial, close_reports, were_proposed }
 import ./sampler { Sampler }
 
@@ -181,7 +181,7 @@ pub fn Fit.new(priors: [Prior], options: Options, take rng: Rng) -> Fit
     priors,
     options,
     round: Round.new(options.size, options.initial_tolerance, first_id: 0),
-    sampler: Sampler.of_prior(priors.size),
+    sampler: Sampler.of_prior(dimensions_of(priors)),
     rng: random.new(first_seed),
     seeds: rng,
   }

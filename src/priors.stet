@@ -2,6 +2,7 @@
 //
 // The search doesn't work on parameter values, but on positions in the unit cube, where every prior
 // is uniform. So it needn't know about units or scales, and no range is wide enough to overflow it.
+// A fixed parameter has no coordinate there, since each dimension makes the search harder.
 
 // On a linear scale, 1 to 2 is as likely as 10 to 11. On a log scale, it's as likely as 10 to 20.
 pub type Scale = linear | log
@@ -47,13 +48,28 @@ pub fn check_priors(priors: [Prior]) fails PriorError {
   }
 }
 
+// Returns how many coordinates a position has.
+pub fn dimensions_of(priors: [Prior]) -> Size { priors.count(prior => not prior.is_fixed()) }
+
+fn Prior.is_fixed(self) -> Bool { @low == @high }
+
 // Returns the parameter values at a position in the unit cube.
 pub fn values_at(priors: [Prior], position: [F64]) -> List<F64> {
-  require position.size == priors.size
+  require position.size == dimensions_of(priors)
 
   claim if are_valid(priors) { are_within(result, priors) }
 
-  List.filled_by(priors.size, i => priors[i].value_at(position[i]))
+  var values = List<F64>(), axis = 0
+  for prior in priors {
+    if prior.is_fixed() {
+      values.push(prior.low)
+    } else {
+      values.push(prior.value_at(position[axis]))
+      axis += 1
+    }
+  }
+
+  values
 }
 
 // Returns the value that has this share of the prior's probability below it.

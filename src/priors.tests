@@ -7,6 +7,11 @@ test "a position is spread evenly over a linear range, and by ratios over a log 
   expect values[1].is_near(10.0, 1e-12)
 }
 
+test "a fixed parameter takes no coordinate" {
+  priors = [linear(3.0, 3.0), linear(0.0, 8.0), log(5.0, 5.0), linear(0.0, 4.0)]
+  expect values_at(priors, [0.25, 0.75]) == [3.0, 2.0, 5.0, 3.0]
+}
+
 test "the widest range doesn't overflow" {
   widest = linear(-F64.max_value(), F64.max_value())
   expect widest.value_at(0.5) == 0.0
