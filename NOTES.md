@@ -16,6 +16,7 @@
 8. A sample has the values that I was given with its id, and the distance that I reported for it.
 9. If I report whatever is pending and cancel the rest, the fit never stalls.
 10. The reason for stopping is true, and an outcome never changes once it's given.
+11. I can take my simulator's noise from the generator that I gave the fit, or from one that I seed from it, and it's unrelated to the proposals.
 
 ## Other rules
 - A distance that equals the tolerance is kept, and a prior includes both its ends. Equal ends fix a parameter, which then has no effect on the search.

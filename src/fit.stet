@@ -7,6 +7,8 @@ import ./priors { Prior, PriorError, are_valid, are_within, check_priors, dimens
 import ./round { Draw, Proposal, Round, Trial, close_reports, were_proposed }
 import ./sampler { Sampler }
 
+const salt: u64 = 0x7369_6d66_6974  // This spells "simfit". Any arbitrary number would do.
+
 // If several reasons apply at once, the first of them is given.
 pub table StopReason | description: Str {
   target_reached     | "the target tolerance was reached"
@@ -160,7 +162,8 @@ spec fn Fit.has_ended_with(self, outcome: Outcome) -> Bool {
     }
 }
 
-// Starts a fit. All of its random numbers come from `rng`.
+// Starts a fit. All of its random numbers come from `rng`. If you go on using that, the fit gets a
+// copy, so a second fit from the same generator would repeat this one.
 pub fn Fit.new(priors: [Prior], options: Options, take rng: Rng) -> Fit
     fails PriorError | OptionError {
   claim never panics
@@ -176,13 +179,13 @@ pub fn Fit.new(priors: [Prior], options: Options, take rng: Rng) -> Fit
   check_priors(priors)
   if find_invalid(options) is some(problem) { fail problem }
 
-  first_seed = rng.next()
+  first_rng = next_generator(edit rng)
   Fit {
     priors,
     options,
     round: Round.new(options.size, options.initial_tolerance, first_id: 0),
     sampler: Sampler.of_prior(dimensions_of(priors)),
-    rng: random.new(first_seed),
+    rng: first_rng,
     seeds: rng,
   }
 }
@@ -280,7 +283,7 @@ pub fn Fit.report(edit self, id: Int, distance: F64) fails ReportError {
   tolerance = next_tolerance(@options, @round.tolerance, @round.kept.map(trial => trial.distance))
   @round = @round.next(tolerance, first_id: @proposals)
   @sampler = Sampler.around(positions, weights)
-  @rng = random.new(@seeds.next())
+  @rng = next_generator(edit @seeds)
 }
 
 // Returns the proposals whose reports may still matter, oldest first. If a worker is lost, this is
@@ -378,6 +381,10 @@ pub fn Fit.run<E>(edit self, distance_of: fn(Proposal) -> F64 fails E) -> Outcom
 fn measure<E>(proposal: Proposal, distance_of: fn(Proposal) -> F64 fails E) -> F64 fails E {
   distance_of(proposal)
 }
+
+// Returns the generator for a round. The caller may still have a copy of `seeds`, and seed their
+// simulator from it. Without the salt, its noise would be the numbers that made the proposals.
+fn next_generator(edit seeds: Rng) -> Rng { random.new(seeds.next() ^ salt) }
 
 fn Fit.stop_reason(self) -> StopReason? {
   // A full round is only left in place if it was the last.

@@ -7,9 +7,9 @@ fn posterior(
   priors: [Prior],
   target_tolerance: F64,
   distance: fn([F64], edit random.Rng) -> F64,
+  size: Int = 1000,
 ) -> Generation {
-  var fit =
-    Fit.new(priors, Options { size: 1000, budget: 1_000_000, target_tolerance }, random.new(1))
+  var fit = Fit.new(priors, Options { size, budget: 1_000_000, target_tolerance }, random.new(1))
   outcome = fit.run(proposal => {
     var noise = random.new(proposal.seed)
     distance(proposal.values, edit noise)
@@ -28,6 +28,7 @@ test "7 heads in 10 tosses give Beta(8, 4)" {
       for _ in 0..10 { heads += Int(noise.chance(values[0])) }
       F64((heads - 7).abs())
     },
+    size: 4000,
   )
 
   bias = generation.estimates(0.95)[0]
