@@ -53,3 +53,10 @@ test "uneven weights lower the effective size" {
   expect even.effective_size() == 4.0 and even.acceptance_rate() == 0.25
   expect generation_of([(1.0, 0.75), (2.0, 0.25)]).effective_size() == 1.6
 }
+
+test "one mode's samples can be summarized by themselves" {
+  both = generation_of([(-5.0, 0.75), (4.0, 0.125), (6.0, 0.125)])
+  right = Generation { ..both, samples: both.samples.filter(sample => sample.values[0] > 0.0) }
+  expect right.estimates()[0].mean == 5.0
+  expect right.effective_size() == 2.0
+}
