@@ -60,3 +60,15 @@ test "one mode's samples can be summarized by themselves" {
   expect right.estimates()[0].mean == 5.0
   expect right.effective_size() == 2.0
 }
+
+test "a summary depends only on the ratios of the weights" (first: (i8, u8), rest: List<(i8, u8)>) {
+  pairs = (rest + [first]).map(((x, count)) => (F64(x), F64(count) + 1.0))
+
+  // Multiplying by a power of 2 is exact. The last two would overflow or vanish if squared.
+  factor = 2.0.powi(each(-1, 3, -900, 900))
+  plain = generation_of(pairs)
+  scaled = generation_of(pairs.map(((x, weight)) => (x, weight * factor)))
+  expect scaled.estimates() == plain.estimates()
+  expect scaled.effective_size() == plain.effective_size()
+  expect 1.0 <= plain.effective_size() <= F64(pairs.size) + 1e-9
+}
