@@ -58,7 +58,7 @@ A prior is uniform from `low` to `high`, or uniform in the logarithm if it has `
 | `quantile` | 0.5 | Each later tolerance is this quantile of the last generation's distances | |
 
 ## Results
-An `Outcome` has the `reason`, the number of `proposals` spent, and the last complete `generation`, if there is one. `fit.generations` has all of them so far. A generation has its `tolerance` and its `samples`, each with `values`, a `distance` and a `weight`. `estimates(level)` gives each parameter's weighted mean, median and equal-tailed interval.
+An `Outcome` has the `reason`, the number of `proposals` spent, and the last complete `generation`, if there is one. `fit.generations` has all of them so far. A generation has its `tolerance` and its `samples`, each with `values`, a `distance` and a `weight`. `estimates(level)` gives each parameter's weighted mean, median and equal-tailed interval. To summarize part of the posterior, call it on `Generation { ..generation, samples: chosen }`, with at least one sample.
 
 The samples describe the posterior at that tolerance, which is usually wider than the exact one. Use hundreds of samples or more, and don't trust intervals if `effective_size()` is small.
 

@@ -1,11 +1,12 @@
 // A finished generation's weighted samples, and what they say about each parameter.
 
 import math
-import ./weights { index_at_share, running_totals }
+import ./weights { index_at_share, running_totals, shares_of }
 
 // A proposal that was kept. Its values are in the same order as the priors.
 pub data Sample { id: Int, values: List<F64>, distance: F64, weight: F64 }
 
+// Its methods go by the ratios of the weights, so they also work on a selection of its samples.
 pub data Generation {
   names: List<Text>,  // The parameters' names.
   tolerance: F64,
@@ -23,13 +24,17 @@ pub type Level = F64 where 0.0 <= it <= 1.0
 // Returns an estimate for each parameter. Each interval's ends are sampled values, and it leaves
 // out at most half of `1 - level` of the weight on each side.
 pub fn Generation.estimates(self, level: Level = 0.95) -> List<Estimate> {
+  require not @samples.is_empty()
+
   List.filled_by(@names.size, parameter => @estimate(parameter, level))
 }
 
 // Returns how many equally weighted samples would be as informative as these. If it's small, a few
 // samples carry most of the weight, and the estimates are unreliable.
 pub fn Generation.effective_size(self) -> F64 {
-  1.0 / math.sum_of(@samples, sample => sample.weight * sample.weight)
+  if @samples.is_empty() { return 0.0 }
+  shares = shares_of(@samples.map(sample => sample.weight))
+  1.0 / math.dot(shares, shares)
 }
 
 pub fn Generation.acceptance_rate(self) -> F64 { F64(@samples.size) / F64(@proposals) }
@@ -53,13 +58,13 @@ fn Generation.estimate(self, parameter: Int, level: Level) -> Estimate {
   var pairs = @samples.map(sample => (sample.values[parameter], sample.weight))
   pairs.sort_by(((value, _)) => value)
   values = pairs.map(((value, _)) => value)
-  shares = pairs.map(((_, weight)) => weight)
+  shares = shares_of(pairs.map(((_, weight)) => weight))
   totals = running_totals(shares)
   tail = (1.0 - level) / 2.0
 
   Estimate {
     name: @names[parameter],
-    // The weights add up to 1 only to within rounding, which mustn't put the mean out of range.
+    // The shares add up to 1 only to within rounding, which mustn't put the mean out of range.
     mean: math.dot(values, shares).clamp(values[0], values[values.size - 1]),
     median: values[index_at_share(totals, 0.5)],
     low: values[index_at_share(totals, tail)],

@@ -52,6 +52,7 @@ test "uneven weights lower the effective size" {
   even = generation_of(List.filled(4, (1.0, 0.25)))
   expect even.effective_size() == 4.0 and even.acceptance_rate() == 0.25
   expect generation_of([(1.0, 0.75), (2.0, 0.25)]).effective_size() == 1.6
+  expect generation_of([]).effective_size() == 0.0
 }
 
 test "one mode's samples can be summarized by themselves" {

@@ -2,6 +2,12 @@
 
 import math
 
+// Returns the weights, scaled to add up to 1.
+pub fn shares_of(weights: [F64]) -> List<F64> {
+  total = math.sum(weights)
+  weights.map(weight => weight / total)
+}
+
 pub fn running_totals(weights: [F64]) -> List<F64> {
   var totals = List<F64>(), total = 0.0
   for weight in weights {
