@@ -72,3 +72,14 @@ test "a thin ridge is followed cheaply, and keeps its full length" {
     expect estimate.low.is_near(0.1, 0.035) and estimate.high.is_near(0.9, 0.035)
   }
 }
+
+test "a mode with a twentieth of the weight isn't lost" {
+  priors = [Prior { name: "x", low: -10.0, high: 10.0 }]
+  generation = posterior(priors, 0.1, size: 500, distance: (values, edit _) => {
+    min((values[0] + 5.0).abs(), 19.0 * (values[0] - 5.0).abs())
+  })
+
+  // A 97% interval can only leave out 1.5% at the top, so it has to reach the mode at 5.
+  estimate = generation.estimates(0.97)[0]
+  expect estimate.low.is_near(-5.1, 0.01) and estimate.high.is_near(5.0, 0.006)
+}
