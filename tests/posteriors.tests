@@ -1,5 +1,6 @@
 // Whole fits of models whose posteriors are known exactly. Each margin is a few standard errors.
 
+import math
 import random
 import simfit { Fit, Generation, Options, Prior }
 
@@ -82,4 +83,28 @@ test "a mode with a twentieth of the weight isn't lost" {
   // A 97% interval can only leave out 1.5% at the top, so it has to reach the mode at 5.
   estimate = generation.estimates(0.97)[0]
   expect estimate.low.is_near(-5.1, 0.01) and estimate.high.is_near(5.0, 0.006)
+}
+
+test "every region that fits the data gets its share of the weight" {
+  var rng = random.new(each(0..12))
+
+  // One region is large and the others are small. They lie in any order, 3 or more apart.
+  var shares = List.filled_by(1 + rng.below(2), _ => 0.05 + 0.03 * rng.float())
+  shares.push(1.0 - shares.sum())
+  centers = rng.sample([-8.0, -4.0, 0.0, 4.0, 8.0], shares.size).map(at => at + rng.float())
+
+  // The data says nothing about any parameter but the first.
+  priors = List.filled_by(1 + rng.below(3), i => Prior { name: "x{i}", low: -10.0, high: 10.0 })
+  generation = posterior(priors, 0.1, size: 500, distance: (values, edit _) => {
+    var least = F64.infinity()
+    for i, share in shares { least = min(least, (values[0] - centers[i]).abs() / share) }
+    least
+  })
+
+  // The margin is four standard errors of the effective size that the user is told.
+  for i, share in shares {
+    inside = generation.samples.filter(sample => (sample.values[0] - centers[i]).abs() < 1.0)
+    margin = 4.0 * (share * (1.0 - share) / generation.effective_size()).sqrt()
+    expect math.sum_of(inside, sample => sample.weight).is_near(share, margin)
+  }
 }
