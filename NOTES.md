@@ -27,5 +27,6 @@
 - When the budget has been handed out, the fit still waits for the reports that could finish its generation.
 - Once enough close distances are in to fill a generation, nothing more is proposed until the earlier proposals have been reported.
 - If several reasons to stop apply, the first of these is given: the target, the limit on generations, the budget, the acceptance rate.
+- The search is spread evenly over all that still fits, and not by weight, so that a small mode keeps its samples.
 - If `size` is no more than the number of parameters that aren't fixed, every generation is drawn from the priors.
 - A parameter is resolved to about one part in 10^16 of its range, so a range over many orders of magnitude needs the log scale.

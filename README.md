@@ -62,7 +62,7 @@ An `Outcome` has the `reason`, the number of `proposals` spent, and the last com
 
 The samples describe the posterior at that tolerance, which is usually wider than the exact one. Use hundreds of samples or more, and don't trust intervals if `effective_size()` is small.
 
-Weighing a generation takes time in proportion to `size` squared, about 0.2 s for 10,000 samples. If more than about 20 parameters are left unconstrained by the data, the search becomes no more efficient than drawing from the priors.
+Weighing a generation takes time in proportion to `size` squared, about 0.5 s for 10,000 samples. If more than about 20 parameters are left unconstrained by the data, the search becomes no more efficient than drawing from the priors.
 
 ## What's proved
 `Fit.new` accepts exactly the valid priors and options, and never panics. After that, for any order of proposals and reports:

@@ -27,7 +27,7 @@ test "as many draws come from the prior as the weights allow for" {
 }
 
 test "weighted draws are uniform again, though the parents crowd into a corner" {
-  sampler = Sampler.around([[0.0, 0.0], [0.9, 0.5], [0.4, 0.9]], [0.7, 0.2, 0.1])
+  sampler = Sampler.around([[0.0, 0.0], [0.7, 0.2], [0.1, 0.7]], [0.7, 0.2, 0.1])
   positions = sampler.draw_many(20_000)
   expect positions.count(at => at[0] < 0.5 and at[1] < 0.5) > 7_000
 

@@ -8,6 +8,12 @@ pub fn shares_of(weights: [F64]) -> List<F64> {
   weights.map(weight => weight / total)
 }
 
+// Returns the same, given the logs of the weights.
+pub fn shares_of_logs(logs: [F64]) -> List<F64> {
+  log_total = log_of_sum(logs)
+  logs.map(log => (log - log_total).exp())
+}
+
 pub fn running_totals(weights: [F64]) -> List<F64> {
   var totals = List<F64>(), total = 0.0
   for weight in weights {

@@ -24,19 +24,28 @@ fn covariance(samples: [Sample], i: Int, j: Int) -> F64 {
 }
 
 // One try in a thousand is from the priors. The rest are normal steps from a parent that's chosen
-// by weight, with twice the parents' covariance.
-fn search_density(parents: [Sample], sample: Sample) -> F64 {
+// by its chance, with twice the parents' covariance.
+fn search_density(parents: [Sample], chances: [F64], sample: Sample) -> F64 {
   xx = 2.0 * covariance(parents, 0, 0)
   xy = 2.0 * covariance(parents, 0, 1)
   yy = 2.0 * covariance(parents, 1, 1)
   determinant = xx * yy - xy * xy
   end = shares_of(sample)
-  0.001
-    + 0.999 * mean_of(parents, start => {
-      (x, y) = (end[0] - start[0], end[1] - start[1])
-      exponent = -(yy * x * x - 2.0 * xy * x * y + xx * y * y) / (2.0 * determinant)
-      exponent.exp() / (tau * determinant.sqrt())
-    })
+  steps = math.sum_of_pairs(parents, chances, (parent, chance) => {
+    start = shares_of(parent)
+    (x, y) = (end[0] - start[0], end[1] - start[1])
+    exponent = -(yy * x * x - 2.0 * xy * x * y + xx * y * y) / (2.0 * determinant)
+    chance * exponent.exp() / (tau * determinant.sqrt())
+  })
+
+  0.001 + 0.999 * steps / math.sum(chances)
+}
+
+// A parent's chance is in proportion to its weight, divided by the density that a search by weight
+// would have there.
+fn chances_of(parents: [Sample]) -> List<F64> {
+  weights = parents.map(parent => parent.weight)
+  parents.map(parent => parent.weight / search_density(parents, weights, parent))
 }
 
 test "each sample is weighed at its own values, against the generation before it" (seed: u64) {
@@ -49,7 +58,8 @@ test "each sample is weighed at its own values, against the generation before it
   for number in 1..4 {
     parents = fit.generations[number - 1].samples
     samples = fit.generations[number].samples
-    ratios = samples.map(sample => 1.0 / search_density(parents, sample))
+    chances = chances_of(parents)
+    ratios = samples.map(sample => 1.0 / search_density(parents, chances, sample))
     for i, sample in samples {
       expect sample.weight.is_near(ratios[i] / math.sum(ratios), 1e-6)
     }

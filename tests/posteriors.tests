@@ -54,14 +54,15 @@ test "a count of 3 under a log prior gives Gamma(3, 1)" {
 }
 
 test "two separate modes get weight in proportion to their widths" {
-  generation = posterior([Prior { name: "x", low: -3.0, high: 3.0 }], 0.1, (values, edit _) => {
+  priors = [Prior { name: "x", low: -3.0, high: 3.0 }]
+  generation = posterior(priors, 0.1, size: 4000, distance: (values, edit _) => {
     min((values[0] + 2.0).abs(), 9.0 * (values[0] - 2.0).abs())
   })
 
   // A tenth of the weight belongs at 2, and the rest at -2. The search visits the narrow mode less
   // than that, so this only holds because of the weights.
-  expect generation.estimates()[0].mean.is_near(-1.6, 0.18)
-  expect generation.samples.count(sample => sample.values[0] > 0.0) < 50
+  expect generation.estimates()[0].mean.is_near(-1.6, 0.07)
+  expect 200 < generation.samples.count(sample => sample.values[0] > 0.0) < 330
 }
 
 test "a thin ridge is followed cheaply, and keeps its full length" {
