@@ -75,7 +75,7 @@ Weighing a generation takes time in proportion to `size` squared, about 0.5 s fo
 - A fit can't stall: if `propose` returns none, there's an outcome or a pending proposal.
 - There's an outcome exactly when the target or the limit on generations has been reached, or when nothing is pending and the budget or the acceptance rate allows no more proposals. It holds the last finished generation, and a late report doesn't change it.
 - Its reason is true. `:budget_exhausted` means that the whole budget was handed out, and that all the proposals since the last generation finished were reported, with too few close ones to fill another.
-- `run` returns that outcome, and reports each distance for the proposal that it was measured from. It simulates no more than what was pending plus the rest of the budget, and only fails if your function does, or returns a NaN or a negative number.
+- `run` returns that outcome, and reports each distance for the proposal that it was measured from. It simulates no more than what was pending plus the rest of the budget, and only fails if your function does, or returns a NaN or a negative number. That takes for granted the one line that calls your function, which is only tested.
 - A refused report changes nothing.
 
 Apart from `Fit.new`, the proofs cover calls that return. They don't show that a call ends, and drawing a proposal retries at random until it's in range. `run` is proved for any function that can't fail or that fails with an Int, and passes other failures on by the same code. Indexes and counts are checked at run time, as is that no proposed value is a NaN.
@@ -84,4 +84,6 @@ These are only tested:
 - That draws follow the priors, and the weights, the perturbation and the intervals, against formulas and against models whose posteriors are known.
 - That each later tolerance is the right quantile, and a generation's count of `proposals`, against a plain model of the whole fit.
 - That the samples don't depend on the number of workers, or on losing some.
+- That `run` calls your function once for each proposal that it simulates, and reports its answer unchanged.
+- That a small mode keeps its share of the weight, that fixed parameters change nothing else, and that the fit's random numbers aren't yours.
 - That extreme priors, and samples that shrink to a point, cause no panic and no NaN.
