@@ -60,9 +60,9 @@ A prior is uniform from `low` to `high`, or uniform in the logarithm if it has `
 ## Results
 An `Outcome` has the `reason`, the number of `proposals` spent, and the last complete `generation`, if there is one. `fit.generations` has all of them so far. A generation has its `tolerance` and its `samples`, each with `values`, a `distance` and a `weight`. `estimates(level)` gives each parameter's weighted mean, median and equal-tailed interval. To summarize part of the posterior, call it on `Generation { ..generation, samples: chosen }`, with at least one sample.
 
-The samples describe the posterior at that tolerance, which is usually wider than the exact one. Use hundreds of samples or more, and don't trust intervals if `effective_size()` is small.
+The samples describe the posterior at that tolerance, which is usually wider than the exact one. Use hundreds of samples or more, and don't trust intervals if `effective_size()` is small. A large one doesn't show that nothing was missed: a mode or a long tail that would hold fewer than about 10 samples can be lost, and with many parameters so can a larger one. So compare fits from different seeds. Passing one generator to two fits gives the same fit twice.
 
-Weighing a generation takes time in proportion to `size` squared, about 0.5 s for 10,000 samples. If more than about 20 parameters are left unconstrained by the data, the search becomes no more efficient than drawing from the priors.
+Weighing a generation takes time in proportion to `size` squared, about 0.5 s for 10,000 samples. Even without noise, each generation takes about 3 proposals a sample for one parameter, 20 for eight and 70 for fifteen. More parameters also need a larger `size`: with 25 that the data leaves unconstrained, 200 samples are worth about 40. If the posterior has modes far apart, halving the tolerance can double the cost of a generation.
 
 ## What's proved
 `Fit.new` accepts exactly the valid priors and options, and never panics. After that, for any order of proposals and reports:
