@@ -31,3 +31,4 @@ pub type Level = generation.Level
 pub type PriorError = priors.PriorError
 pub type OptionError = options.OptionError
 pub type ReportError = fit.ReportError
+pub type LoosenError = options.LoosenError

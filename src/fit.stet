@@ -2,7 +2,9 @@
 
 import random { Rng }
 import ./generation { Generation, Sample }
-import ./options { OptionError, Options, find_invalid, next_tolerance }
+import ./options {
+  LoosenError, OptionError, Options, find_forbidden_change, find_invalid, next_tolerance,
+}
 import ./priors { Prior, PriorError, are_valid, are_within, check_priors, dimensions_of, values_at }
 import ./round { Draw, Proposal, Round, Trial, close_reports, were_proposed }
 import ./sampler { Sampler }
@@ -275,15 +277,11 @@ pub fn Fit.report(edit self, id: Int, distance: F64) fails ReportError {
   if had_stopped or not @round.is_full() { return }
 
   // The round has just filled, so weigh its trials, and start the next unless that was the last.
-  positions = @round.kept.map(trial => trial.position)
-  weights = @sampler.weigh(positions)
+  weights = @sampler.weigh(@round.positions())
   @generations.push(generation_of(@round, @priors, weights))
   if goal_reached(@options, @round.tolerance, @generations.size) is not none { return }
 
-  tolerance = next_tolerance(@options, @round.tolerance, @round.kept.map(trial => trial.distance))
-  @round = @round.next(tolerance, first_id: @proposals)
-  @sampler = Sampler.around(positions, weights)
-  @rng = next_generator(edit @seeds)
+  (@round, @sampler, @rng) = start_after(@round, weights, @options, @proposals, edit @seeds)
 }
 
 // Returns the proposals whose reports may still matter, oldest first. If a worker is lost, this is
@@ -375,6 +373,55 @@ pub fn Fit.run<E>(edit self, distance_of: fn(Proposal) -> F64 fails E) -> Outcom
   // So the panic below can't happen.
   prove @has_stopped()
   @outcome() else panic("a fit with nothing to propose or to wait for has stopped")
+}
+
+// Lets a fit go further, as in `fit.loosen(Options { ..fit.options, budget: 9_000 })`. It can raise
+// the budget, lower the target, raise or remove the limit on generations, and lower the least
+// acceptance rate. The budget and the limit on generations count from the fit's start.
+pub fn Fit.loosen(edit self, options: Options) fails LoosenError | OptionError {
+  claim succeeds == (options.are_valid() and options.are_as_loose_as(old @options))
+  claim if succeeds { identical(@options, options) } else { identical(self, old self) }
+
+  // No generation, proposal or report is lost, and no proposal becomes pending again.
+  claim identical(
+    (@priors, @generations, @proposals, @running),
+    old (@priors, @generations, @proposals, @running),
+  )
+  claim identical(@handed_out, old @handed_out)
+    and identical(@round.distances, old @round.distances)
+  claim every id in 0..@proposals { @is_waiting_for(id) == (old self).is_waiting_for(id) }
+
+  // A new generation only begins if the fit had met its goal, and now hasn't. Otherwise nothing but
+  // the options changes, so an unfinished generation carries on.
+  claim if has_met_goal(@generations, old @options) and not has_met_goal(@generations, @options) {
+    @round.first_id == @proposals
+  } else {
+    identical(self, Fit { ..old self, options: @options })
+  }
+
+  if find_forbidden_change(@options, options) is some(problem) { fail problem }
+  if find_invalid(options) is some(problem) { fail problem }
+
+  @options = options
+  if @round.is_full() and goal_reached(@options, @round.tolerance, @generations.size) is none {
+    weights = @generations[@generations.size - 1].weights()
+    (@round, @sampler, @rng) = start_after(@round, weights, @options, @proposals, edit @seeds)
+  }
+}
+
+// Returns the round that follows a full one, with its sampler and its generator.
+fn start_after(
+  full: Round,
+  weights: [F64],
+  options: Options,
+  first_id: Int,
+  edit seeds: Rng,
+) -> (Round, Sampler, Rng) {
+  proved require every id, _ in full.distances { id < first_id }
+
+  tolerance = next_tolerance(options, full.tolerance, full.kept.map(trial => trial.distance))
+  sampler = Sampler.around(full.positions(), weights)
+  (full.next(tolerance, first_id), sampler, next_generator(edit seeds))
 }
 
 // This gives the user's function a name that claims can refer to.

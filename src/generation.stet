@@ -33,11 +33,13 @@ pub fn Generation.estimates(self, level: Level = 0.95) -> List<Estimate> {
 // samples carry most of the weight, and the estimates are unreliable.
 pub fn Generation.effective_size(self) -> F64 {
   if @samples.is_empty() { return 0.0 }
-  shares = shares_of(@samples.map(sample => sample.weight))
+  shares = shares_of(@weights())
   1.0 / math.dot(shares, shares)
 }
 
 pub fn Generation.acceptance_rate(self) -> F64 { F64(@samples.size) / F64(@proposals) }
+
+internal fn Generation.weights(self) -> List<F64> { @samples.map(sample => sample.weight) }
 
 // Whether the samples are the generation's first close proposals, given the reported distances.
 // Every proposal up to the last sample has been reported, and none that was close was passed over.

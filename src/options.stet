@@ -33,6 +33,21 @@ OptionError is Shown {
   fn text(self) -> Text { "{@name} must be {@requirement}" }
 }
 
+// An option that was asked to change in a way that a fit's past might not agree with.
+pub table LoosenError | forbidden: Str {
+  size                | "changed"
+  budget              | "lowered"
+  target_tolerance    | "raised"
+  initial_tolerance   | "changed"
+  quantile            | "changed"
+  max_generations     | "added or lowered"
+  min_acceptance_rate | "raised"
+}
+
+LoosenError is Shown {
+  fn text(self) -> Text { "{@name} can't be {@forbidden} once a fit has started" }
+}
+
 internal spec fn Options.are_valid(self) -> Bool {
   1 <= @size <= @budget
     and @target_tolerance >= 0.0
@@ -53,6 +68,40 @@ pub fn find_invalid(options: Options) -> OptionError? {
   if not (0.0 < options.quantile <= 1.0) { return :quantile }
   if options.max_generations is some(limit) and limit < 1 { return :max_generations }
   if not (0.0 <= options.min_acceptance_rate <= 1.0) { return :min_acceptance_rate }
+  none
+}
+
+// Whether each limit is as loose as it was, or looser, and the other options are the same.
+internal spec fn Options.are_as_loose_as(self, before: Options) -> Bool {
+  @size == before.size
+    and @initial_tolerance == before.initial_tolerance
+    and @quantile == before.quantile
+    and @budget >= before.budget
+    and @target_tolerance <= before.target_tolerance
+    and @min_acceptance_rate <= before.min_acceptance_rate
+    and match @max_generations {
+      some(limit) => before.max_generations is some(old_limit) and limit >= old_limit
+      none => true
+    }
+}
+
+// Returns the first option that's tighter than it was, or that has changed and isn't a limit.
+pub fn find_forbidden_change(before: Options, after: Options) -> LoosenError? {
+  claim if before.are_valid() and after.are_valid() {
+    (result is none) == after.are_as_loose_as(before)
+  }
+
+  if after.size != before.size { return :size }
+  if after.budget < before.budget { return :budget }
+  if after.target_tolerance > before.target_tolerance { return :target_tolerance }
+  if after.initial_tolerance != before.initial_tolerance { return :initial_tolerance }
+  if after.quantile != before.quantile { return :quantile }
+  if after.max_generations is some(limit) {
+    old_limit = before.max_generations else return :max_generations
+    if limit < old_limit { return :max_generations }
+  }
+
+  if after.min_acceptance_rate > before.min_acceptance_rate { return :min_acceptance_rate }
   none
 }
 

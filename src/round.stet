@@ -83,6 +83,8 @@ pub fn Round.next(self, tolerance: F64, first_id: Int) -> Round {
 
 pub fn Round.is_full(self) -> Bool { @kept.size == @size }
 
+pub fn Round.positions(self) -> List<List<F64>> { @kept.map(trial => trial.position) }
+
 // Whether a report of this unreported proposal could still change the round.
 pub fn Round.has_use_for(self, id: Int) -> Bool { id >= @first_id and not @is_full() }
 
