@@ -18,6 +18,7 @@ fn without_weights(generation: Generation) -> Kept {
 
 type Model {
   options: Options,
+  floor: F64,  // What the target was when the generation that's filling began.
   handed_out: List<Proposal> = [],
   distances: Map<Int, F64> = Map(),
   generations: List<Kept> = [],
@@ -34,7 +35,7 @@ fn Model.tolerance(self) -> F64 {
     }
   }
 
-  max(next, @options.target_tolerance)
+  max(next, @floor)
 }
 
 fn Model.close_ids(self) -> List<Int> {
@@ -83,6 +84,21 @@ fn Model.report(edit self, reported: Int, distance: F64) {
   proposals = last + 1 - @first_id
   @generations.push(Kept { tolerance: @tolerance(), first_id: @first_id, proposals, samples })
   @first_id = @handed_out.size
+  @floor = @options.target_tolerance
+}
+
+// Returns false if the limits are refused.
+fn Model.loosen(edit self, options: Options) -> Bool {
+  no_limit = Int.max_value()
+  is_allowed = options.budget >= @options.budget
+    and 0.0 <= options.target_tolerance <= @options.target_tolerance
+    and (options.max_generations else no_limit) >= (@options.max_generations else no_limit)
+    and 0.0 <= options.min_acceptance_rate <= @options.min_acceptance_rate
+
+  if not is_allowed { return false }
+  if @goal() is not none { @floor = options.target_tolerance }
+  @options = options
+  true
 }
 
 // Small numbers, so that distances tie with tolerances, and several reasons to stop coincide.
@@ -99,6 +115,25 @@ fn random_options(edit rng: random.Rng) -> Options {
   }
 }
 
+// Changes some of the limits, for better or worse.
+fn random_limits(options: Options, edit rng: random.Rng) -> Options {
+  var next = options
+  if rng.chance(0.4) { next.budget += rng.below(8) - 1 }
+  if rng.chance(0.4) {
+    next.target_tolerance = one_of([0.0, 1.0, 2.5, -1.0, F64.nan()], edit rng)
+  }
+
+  if rng.chance(0.4) {
+    next.max_generations = if rng.chance(0.7) { rng.below(5) } else { none }
+  }
+
+  if rng.chance(0.4) {
+    next.min_acceptance_rate = one_of([0.0, 0.25, 0.5, -1.0], edit rng)
+  }
+
+  next
+}
+
 fn random_distance(edit rng: random.Rng) -> F64 {
   if rng.chance(0.8) { return F64(rng.below(5)) }
   one_of([F64.infinity(), F64.max_value(), 5e-324, -0.0, -1.0, F64.nan()], edit rng)
@@ -108,12 +143,17 @@ fn one_of(choices: [F64], edit rng: random.Rng) -> F64 { choices[rng.below(choic
 
 test "a fit agrees with the model after any proposals and reports, good or bad" (seed: u64) {
   var rng = random.new(seed)
-  for _ in 0..5 {
+  for _ in 0..10 {
     options = random_options(edit rng)
     var fit = Fit.new([Prior { name: "x", low: 0.0, high: 1.0 }], options, random.new(seed))
-    var model = Model { options }
+    var model = Model { options, floor: options.target_tolerance }
+    loosening_chance = one_of([0.0, 0.1], edit rng)
     for _ in 0..100 {
-      if rng.chance(0.45) {
+      if rng.chance(loosening_chance) {
+        limits = random_limits(model.options, edit rng)
+        expect try_loosen(edit fit, limits) == model.loosen(limits)
+        expect fit.options == model.options
+      } else if rng.chance(0.45) {
         proposed = fit.propose()
         expect (proposed is not none) == model.can_propose()
         if proposed is some(proposal) {
@@ -147,4 +187,9 @@ test "a fit agrees with the model after any proposals and reports, good or bad" 
 fn refusal_of(edit fit: Fit, id: Int, distance: F64) -> ReportError? {
   fit.report(id, distance) catch refusal { return refusal }
   none
+}
+
+fn try_loosen(edit fit: Fit, options: Options) -> Bool {
+  fit.loosen(options) catch _ { return false }
+  true
 }
