@@ -9,13 +9,14 @@ import ./src/generation
 import ./src/options
 import ./src/priors
 import ./src/round
+import ./src/snapshot
 
 // What a fit starts from.
 pub type Prior = priors.Prior
 pub type Scale = priors.Scale
 pub type Options = options.Options
 
-// Running it. Begin with `Fit.new`, and then call either `run`, or `propose` and `report`.
+// Running it. Begin with `Fit.new` or `Fit.restore`, then call `run`, or `propose` and `report`.
 pub type Fit = fit.Fit
 pub type Proposal = round.Proposal
 
@@ -32,3 +33,4 @@ pub type PriorError = priors.PriorError
 pub type OptionError = options.OptionError
 pub type ReportError = fit.ReportError
 pub type LoosenError = options.LoosenError
+pub type RestoreError = snapshot.RestoreError

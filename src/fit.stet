@@ -8,6 +8,7 @@ import ./options {
 import ./priors { Prior, PriorError, are_valid, are_within, check_priors, dimensions_of, values_at }
 import ./round { Draw, Proposal, Round, Trial, close_reports, were_proposed }
 import ./sampler { Sampler }
+import ./snapshot { RestoreError, Snapshot }
 
 const salt: u64 = 0x7369_6d66_6974  // This spells "simfit". Any arbitrary number would do.
 
@@ -406,6 +407,38 @@ pub fn Fit.loosen(edit self, options: Options) fails LoosenError | OptionError {
   if @round.is_full() and goal_reached(@options, @round.tolerance, @generations.size) is none {
     weights = @generations[@generations.size - 1].weights()
     (@round, @sampler, @rng) = start_after(@round, weights, @options, @proposals, edit @seeds)
+  }
+}
+
+// Returns the fit as bytes for `Fit.restore`. It can be saved at any moment.
+pub fn Fit.save(self) -> List<u8> {
+  Snapshot {
+    priors: @priors,
+    options: @options,
+    generations: @generations,
+    proposals: @proposals,
+    running: @running,
+    round: @round.save(),
+    parents: if @round.is_full() { none } else { @sampler.parent_positions() },
+    rng: @rng,
+    seeds: @seeds,
+  }.encode()
+}
+
+// Returns the fit that was saved as these bytes, which goes on exactly as the original would have.
+// It knows nothing of what happened after the save, including what was spent.
+pub fn Fit.restore(saved: [u8]) -> Fit fails RestoreError {
+  state = Snapshot.decode(saved)
+  Fit {
+    sampler: state.sampler(),
+    priors: state.priors,
+    options: state.options,
+    generations: state.generations,
+    proposals: state.proposals,
+    running: state.running,
+    round: Round.restore(state.options.size, state.round),
+    rng: state.rng,
+    seeds: state.seeds,
   }
 }
 

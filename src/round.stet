@@ -16,6 +16,15 @@ pub data Draw { proposal: Proposal, position: List<F64> }
 // A draw that has been simulated.
 pub data Trial { id: Int, values: List<F64>, position: List<F64>, distance: F64 }
 
+// What a round needs in order to carry on after it's restored. The fields are those of a Round.
+pub data SavedRound {
+  tolerance: F64,
+  first_id: Int,
+  next_to_judge: Int,
+  kept: List<Trial>,
+  early: Map<Int, Trial>,
+}
+
 pub type Round {
   pub readonly size: Int,
   pub readonly tolerance: F64,
@@ -79,6 +88,22 @@ pub fn Round.next(self, tolerance: F64, first_id: Int) -> Round {
   proved require every id, _ in @distances { id < first_id }
 
   Round { ..Round.new(@size, tolerance, first_id), distances: @distances }
+}
+
+pub fn Round.save(self) -> SavedRound {
+  SavedRound {
+    tolerance: @tolerance,
+    first_id: @first_id,
+    next_to_judge: @next_to_judge,
+    kept: @kept,
+    early: @early,
+  }
+}
+
+pub fn Round.restore(size: Int, take saved: SavedRound) -> Round {
+  SavedRound { tolerance, first_id, next_to_judge, kept, early } = take saved
+  close_count = kept.size + early.values().count(trial => is_close(trial.distance, tolerance))
+  Round { size, tolerance, first_id, next_to_judge, kept, early, close_count }
 }
 
 pub fn Round.is_full(self) -> Bool { @kept.size == @size }

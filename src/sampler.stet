@@ -36,6 +36,9 @@ pub fn Sampler.around(positions: [List<F64>], weights: [F64]) -> Sampler {
   Sampler { dimensions, parents: Parents.new(positions, chances, kernel) }
 }
 
+// Returns the positions that it perturbs, or none if it draws from the prior.
+pub fn Sampler.parent_positions(self) -> List<List<F64>>? { @parents?.positions }
+
 // Returns a position in the unit cube.
 pub fn Sampler.draw(self, edit rng: Rng) -> List<F64> {
   // Values are clamped to their priors, so a stray position would pile up at an end unnoticed.

@@ -18,6 +18,8 @@ pub fn answer(edit fit: Fit, distances: [F64]) {
   for distance in distances { fit.report(next_proposal(edit fit).id, distance) }
 }
 
+pub fn restored(fit: Fit) -> Fit { Fit.restore(fit.save()) }
+
 // Returns each generation's tolerance, and the ids of its samples.
 pub fn kept(fit: Fit) -> List<(F64, List<Int>)> {
   fit.generations.map(done => (done.tolerance, done.samples.map(sample => sample.id)))
