@@ -41,6 +41,9 @@ pub fn Generation.acceptance_rate(self) -> F64 { F64(@samples.size) / F64(@propo
 
 internal fn Generation.weights(self) -> List<F64> { @samples.map(sample => sample.weight) }
 
+// Returns the id after that of its last sample.
+internal fn Generation.end(self) -> Int { @first_id + @proposals }
+
 // Whether the samples are the generation's first close proposals, given the reported distances.
 // Every proposal up to the last sample has been reported, and none that was close was passed over.
 internal spec fn Generation.is_in_proposal_order(self, distances: SpecMap<Int, F64>) -> Bool {

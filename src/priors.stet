@@ -37,6 +37,12 @@ pub spec fn are_within(values: [F64], priors: [Prior]) -> Bool {
   values.size == priors.size and every i, prior in priors { prior.low <= values[i] <= prior.high }
 }
 
+pub fn allows(priors: [Prior], values: [F64]) -> Bool {
+  claim result == are_within(values, priors)
+
+  values.size == priors.size and every i, prior in priors { prior.low <= values[i] <= prior.high }
+}
+
 pub fn check_priors(priors: [Prior]) fails PriorError {
   claim succeeds == are_valid(priors)
 

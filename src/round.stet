@@ -153,6 +153,6 @@ pub spec fn were_proposed(handed_out: SpecMap<Int, Proposal>, id: Int, values: [
 }
 
 // An infinite distance marks a simulation that failed, so even an infinite tolerance rejects it.
-fn is_close(distance: F64, tolerance: F64) -> Bool {
+pub fn is_close(distance: F64, tolerance: F64) -> Bool {
   distance.is_finite() and distance <= tolerance
 }

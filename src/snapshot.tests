@@ -1,0 +1,133 @@
+// Bytes that have a good checksum, but weren't saved by a fit.
+
+import ./fit { Fit }
+
+const two_priors: List<Prior> = [
+  Prior { name: "x", low: -1.0, high: 1.0 },
+  Prior { name: "fixed", low: 2.0, high: 2.0 },
+]
+
+// Its generations are 0, 2 and 4, 6. Proposals 3 and 7 are surplus, and still out.
+fn two_generations(max_generations: Int?) -> Fit {
+  var fit = Fit.new(two_priors, Options { size: 2, budget: 30, max_generations }, random.new(1))
+  for distances in [[8.0, F64.infinity(), 9.0], [4.0, 9.0, 5.0]] {
+    for _ in 0..4 { _ = fit.propose() }
+    for i, distance in distances { fit.report(fit.proposals - 4 + i, distance) }
+  }
+
+  fit
+}
+
+fn stopped() -> Snapshot { Snapshot.decode(two_generations(2).save()) }
+
+// Its round has rejected 8 and kept 9, and 11 is waiting for 10.
+fn filling() -> Snapshot {
+  var fit = two_generations(none)
+  for _ in 0..4 { _ = fit.propose() }
+  for (id, distance) in [(8, 9.0), (9, 1.0), (11, 9.0)] { fit.report(id, distance) }
+  Snapshot.decode(fit.save())
+}
+
+test "bad priors, options and counts are refused" {
+  var forged = filling()
+  match each(0..8) {
+    0 => forged.priors[0].high = F64.infinity()
+    1 => forged.options.quantile = F64.nan()
+    2 => forged.options.budget = 11
+    3 => forged.options.max_generations = each(1, 2)
+    4 => forged.options.target_tolerance = each(5.0, 8.0, 9.0)
+    5 => forged.options.initial_tolerance = 100.0
+    6 => forged.options.size = each(1, 3)
+    else => {
+      forged.options.budget = Int.max_value()
+      forged.proposals = each(Int.min_value(), 11, 13, Int.max_value())
+    }
+  }
+
+  expect Fit.restore(forged.encode()) fails :invalid
+}
+
+test "a generation that breaks a rule is refused" {
+  var forged = filling()
+  edit generation = forged.generations[1]
+  match each(0..9) {
+    0 => generation.names.push("extra")
+    1 => generation.tolerance = each(4.5, F64.infinity(), F64.nan())
+    2 => (generation.first_id, generation.proposals) = each((2, 5), (5, 2), (Int.min_value(), 3))
+    3 => generation.proposals = each(2, 4, Int.max_value())
+    4 => _ = generation.samples.pop()
+    5 => generation.samples[0].id = each(3, 6)
+    6 => generation.samples[0].values[0] = each(1.5, F64.nan())
+    7 => generation.samples[0].distance = each(-1.0, 8.5, F64.nan())
+    else => generation.samples[0].weight = each(-1.0, 2.0, F64.nan())
+  }
+
+  expect Fit.restore(forged.encode()) fails :invalid
+}
+
+test "a round that breaks a rule is refused" {
+  var forged = if each(true, false) { filling() } else { stopped() }
+  edit round = forged.round
+  match each(0..8) {
+    0 => round.tolerance = each(9.0, F64.nan())
+    1 => round.first_id = each(6, 10)
+    2 => round.next_to_judge = each(6, 9, 11)
+    3 => round.kept.push(round.kept[0])
+    4 => round.kept[0].distance = 4.5
+    5 => round.kept[0].values[1] = 0.0
+    6 => round.kept[0].position.push(0.5)
+    else => round.early[11] = round.kept[0]
+  }
+
+  expect Fit.restore(forged.encode()) fails :invalid
+}
+
+test "a proposal can't be running if it was reported or never made, nor missing if it's pending" {
+  var forged = filling()
+  var draw = copy forged.running[10]
+  match each(0..4) {
+    0 => draw.proposal.id = each(-1, 0, 1, 2, 4, 5, 6, 8, 9, 11, 12)
+    1 => draw.proposal.values[0] = 1.5
+    2 => draw.position[0] = F64.nan()
+    else => {
+      _ = forged.running.swap_remove(10)
+      draw.proposal.id = 3
+    }
+  }
+
+  forged.running[draw.proposal.id] = draw
+  expect Fit.restore(forged.encode()) fails :invalid
+}
+
+test "parents that can't be perturbed are refused" {
+  lists: List<List<List<F64>>> = [[], [[0.5]], [[0.5], []], [[0.5], [2.0]]]
+  for parents in lists {
+    expect Fit.restore(Snapshot { ..filling(), parents }.encode()) fails :invalid
+  }
+}
+
+// This generator would only ever give zeros.
+expect Rng.from_stand_in((0, 0, 0, 0)) is none
+
+test "forged bytes are refused, or give a fit that runs to an outcome" (seed: u64) {
+  var rng = random.new(seed)
+  for snapshot in [filling(), stopped()] {
+    saved = snapshot.encode()
+    for _ in 0..50 {
+      var forged = copy saved[..saved.size - checksum_size]
+      for _ in 0..=rng.below(3) {
+        at = rng.below(forged.size)
+        forged[at] ^= u8(if rng.chance(0.7) { 1 << rng.below(8) } else { rng.below(256) })
+      }
+
+      forged.put_le64(crc.crc64(0, forged))
+      var fit = Fit.restore(forged) catch _ { continue }
+      fit.loosen(Options { ..fit.options, max_generations: none })
+      outcome = fit.run(proposal => proposal.values[0].abs().floor())
+      expect outcome.proposals <= fit.options.budget
+      for generation in fit.generations {
+        expect generation.estimates().all(estimate => estimate.mean.is_finite())
+      }
+    }
+  }
+}
