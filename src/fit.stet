@@ -8,7 +8,7 @@ import ./options {
 import ./priors { Prior, PriorError, are_valid, are_within, check_priors, dimensions_of, values_at }
 import ./round { Draw, Proposal, Round, Trial, close_reports, were_proposed }
 import ./sampler { Sampler }
-import ./snapshot { RestoreError, Snapshot }
+import ./snapshot { RestoreError, Snapshot, history_explains_generations, history_explains_round }
 
 const salt: u64 = 0x7369_6d66_6974  // This spells "simfit". Any arbitrary number would do.
 
@@ -429,6 +429,11 @@ pub fn Fit.save(self) -> List<u8> {
 // It knows nothing of what happened after the save, including what was spent.
 pub fn Fit.restore(saved: [u8]) -> Fit fails RestoreError {
   state = Snapshot.decode(saved)
+  spec distances = state.distances_before(state.proposals)
+  spec handed_out = state.proposals_before(state.proposals)
+  proof history_explains_round(state)
+  proof history_explains_generations(state)
+
   Fit {
     sampler: state.sampler(),
     priors: state.priors,
@@ -436,9 +441,10 @@ pub fn Fit.restore(saved: [u8]) -> Fit fails RestoreError {
     generations: state.generations,
     proposals: state.proposals,
     running: state.running,
-    round: Round.restore(state.options.size, state.round),
+    round: Round.restore(state.options.size, state.round, proof_only(distances)),
     rng: state.rng,
     seeds: state.seeds,
+    handed_out: proof_only(handed_out),
   }
 }
 

@@ -100,10 +100,44 @@ pub fn Round.save(self) -> SavedRound {
   }
 }
 
-pub fn Round.restore(size: Int, take saved: SavedRound) -> Round {
+// Whether these reports would have brought a round of this size to this state.
+pub spec fn SavedRound.follows_from(self, distances: SpecMap<Int, F64>, size: Int) -> Bool {
+  @kept.size <= size
+    and @first_id <= @next_to_judge
+    and (every i in 1..@kept.size { @kept[i - 1].id < @kept[i].id })
+    and (every trial in @kept {
+      @first_id <= trial.id < @next_to_judge
+        and is_close(trial.distance, @tolerance)
+        and identical(distances.get(trial.id), some(trial.distance))
+    })
+    and (every id in @first_id..@next_to_judge {
+      distances.get(id) is some(distance)
+        and (not is_close(distance, @tolerance) or any trial in @kept { trial.id == id })
+    })
+    and (every id, trial in @early {
+      trial.id == id and id >= @next_to_judge and identical(distances.get(id), some(trial.distance))
+    })
+    and if @kept.size == size {
+      true
+    } else {
+      close_reports(distances, @first_id, @tolerance)
+          == @kept.size + @early.values().count(trial => is_close(trial.distance, @tolerance))
+        and every id, _ in distances {
+          id < @next_to_judge or (id > @next_to_judge and @early.has(id))
+        }
+    }
+}
+
+pub fn Round.restore(
+  size: Int,
+  take saved: SavedRound,
+  distances: ProofOnly<SpecMap<Int, F64>>,
+) -> Round {
+  proved require saved.follows_from(distances, size)
+
   SavedRound { tolerance, first_id, next_to_judge, kept, early } = take saved
   close_count = kept.size + early.values().count(trial => is_close(trial.distance, tolerance))
-  Round { size, tolerance, first_id, next_to_judge, kept, early, close_count }
+  Round { size, tolerance, first_id, next_to_judge, kept, early, close_count, distances }
 }
 
 pub fn Round.is_full(self) -> Bool { @kept.size == @size }

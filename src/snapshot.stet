@@ -1,6 +1,8 @@
 // A fit as it's saved. Its bytes are a signature, a Snapshot in Stet's binary format, and a
 // checksum of both.
 
+part history
+
 import bytes { Bytes }
 import crc
 import math
@@ -8,7 +10,7 @@ import random { Rng }
 import ./generation { Generation, Sample }
 import ./options { Options, find_invalid }
 import ./priors { Prior, allows, check_priors, dimensions_of }
-import ./round { Draw, SavedRound, Trial, is_close }
+import ./round { Draw, Proposal, SavedRound, Trial, close_reports, is_close, were_proposed }
 import ./sampler { Sampler }
 
 const signature = "simfit\n"
@@ -50,6 +52,9 @@ pub fn Snapshot.encode(self) -> List<u8> {
 }
 
 pub fn Snapshot.decode(saved: [u8]) -> Snapshot fails RestoreError {
+  claim never panics
+  claim if succeeds { result.is_sound() }
+
   if not saved.starts_with(signature) { fail :not_a_fit }
 
   end = saved.size - checksum_size
