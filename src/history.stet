@@ -25,6 +25,7 @@ spec fn Snapshot.distance_of(self, id: Int) -> F64? {
   if @report_of(id) is some((_, distance)) { distance } else { F64.infinity() }
 }
 
+// No claim reads the seed of a proposal that has been reported, so any will do.
 spec fn Snapshot.proposal_of(self, id: Int) -> Proposal? {
   if not (0 <= id < @proposals) { return none }
   if @running.get(id) is some(draw) { return draw.proposal }
@@ -32,6 +33,7 @@ spec fn Snapshot.proposal_of(self, id: Int) -> Proposal? {
   Proposal { id, values, seed: 0 }
 }
 
+// Returns the reports of the proposals whose ids are below `end`.
 pub spec fn Snapshot.distances_before(self, end: Int) -> SpecMap<Int, F64> {
   require end <= @proposals
 
@@ -110,7 +112,7 @@ proof fn close_reports_are_stored(state: Snapshot, end: Int) {
     trials_are_found(state)
     close_report_is_stored(state, end - 1)
     one_more_id(round.kept, end - 1, round.tolerance)
-    one_more_id(round.early.values(), end - 1, round.tolerance)
+    one_more_id(round.early.values(), end - 1, round.tolerance)  // Both counts grow alike.
   }
 }
 
@@ -130,18 +132,11 @@ proof fn close_report_is_stored(state: Snapshot, id: Int) {
     and state.distance_of(id) is some(distance)
     and is_close(distance, round.tolerance)
   prove not (is_kept and is_early)
-  prove if is_kept { counts }
   prove if is_early { counts }
-  prove if counts { is_kept or is_early }
+  prove counts == (is_kept or is_early)  // A forgotten proposal failed, so it's never close.
 
   spec before = state.distances_before(id)
-  spec after = state.distances_before(id + 1)
-  if state.distance_of(id) is some(reported) {
-    prove identical(after, before.with_entry(id, reported))
-    one_more_report(before, id, reported, round)
-  } else {
-    prove identical(after, before)
-  }
+  if state.distance_of(id) is some(reported) { one_more_report(before, id, reported, round) }
 }
 
 proof fn one_more_report(distances: SpecMap<Int, F64>, id: Int, distance: F64, round: SavedRound) {
