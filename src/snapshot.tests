@@ -106,6 +106,16 @@ test "parents that can't be perturbed are refused" {
   }
 }
 
+test "parents with no spread and weights of 0 still give a fit that runs" {
+  var forged = Snapshot { ..filling(), parents: [[1.0], [each(0.0, 1.0)]] }
+  for i, edit sample in forged.generations[1].samples { sample.weight = F64(i) }
+
+  var fit = Fit.restore(forged.encode())
+  _ = fit.run(proposal => 1.0 / F64(proposal.id))
+  expect fit.generations.size > 3
+  expect Fit.restore(fit.save()) succeeds
+}
+
 // This generator would only ever give zeros.
 expect Rng.from_stand_in((0, 0, 0, 0)) is none
 

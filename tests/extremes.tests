@@ -5,8 +5,10 @@ import math
 import random
 import simfit { Fit, Options, Prior, Scale }
 
-// Returns the first thing that's wrong with any generation's weights or estimates.
+// Returns the first thing that's wrong with a save, or any generation's weights or estimates.
 fn find_flaw(fit: Fit) -> Text? {
+  if Fit.restore(fit.save()).generations != fit.generations { return "restoring changed it" }
+
   for generation in fit.generations {
     total = math.sum_of(generation.samples, sample => sample.weight)
     if not total.is_near(1.0, 1e-9) { return "the weights add up to {total}" }

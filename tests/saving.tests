@@ -1,7 +1,8 @@
 // Saving a fit and restoring it.
 
+import crc
 import random
-import simfit { Fit, Options, Outcome, Prior, RestoreError }
+import simfit { Fit, Options, Outcome, Prior, Proposal, RestoreError }
 import ./by_hand { answer, kept, next_proposal, restored, start, usual }
 
 test "a restored fit uses the simulations that were sunk in its unfinished generation" {
@@ -130,4 +131,46 @@ test "restoring a fit before every call changes nothing that it does" (seed: u64
     expect take_step(edit fit, step) == take_step(edit original, step)
     expect fit.save() == original.save()  // Unlike text, this tells 0 from -0.
   }
+}
+
+fn coin_distance(proposal: Proposal) -> F64 {
+  var noise = random.new(proposal.seed), heads = 0
+  for _ in 0..100 { heads += Int(noise.chance(proposal.values[0])) }
+  F64((heads - 62).abs())
+}
+
+test "README.md's coin gives the same generations on a budget that's added 5,000 at a time" {
+  set_time_limit(120s)
+  priors = [Prior { name: "bias", low: 0.0, high: 1.0 }]
+  var fit = Fit.new(priors, Options { size: 1000, budget: 5_000 }, random.new(1)), simulations = 0
+  loop {
+    outcome = fit.run(proposal => {
+      simulations += 1
+      coin_distance(proposal)
+    })
+
+    if outcome.reason != :budget_exhausted { break }
+    fit = restored(fit)
+    fit.loosen(Options { ..fit.options, budget: fit.options.budget + 5_000 })
+  }
+
+  expect fit.outcome()?.reason == :target_reached and simulations == 56_228
+
+  var direct = Fit.new(priors, Options { size: 1000, budget: 200_000 }, random.new(1))
+  expect fit.outcome() == direct.run(coin_distance)
+  expect fit.generations == direct.generations
+
+  // This was measured before fits could be saved or loosened.
+  expect crc.crc32(0, "{fit.generations}") == 2_197_502_705
+}
+
+// Users keep their saves, so don't make this file again when the format changes.
+const first_format: [u8] = embed "first_format.fit"
+
+test "a fit that was saved in the first format carries on" {
+  var fit = Fit.restore(first_format)
+  expect fit.options == usual and fit.pending().map(proposal => proposal.id) == [3]
+
+  fit.report(3, 9.0)
+  expect kept(fit) == [(F64.infinity(), [0, 1]), (2.0, [2, 4])]
 }
