@@ -44,6 +44,51 @@ To use your own workers, call `propose` and `report` in place of `run`. With `im
 - Report `F64.infinity()` for a simulation that failed, which is never kept. Don't do that for one that's merely slow, or fast simulations get their advantage back.
 - `pending()` lists the proposals whose reports may still matter. Run one again if its worker is lost, and cancel any that's no longer listed.
 
+## Saving a fit and going further
+`fit.save()` returns the fit as bytes at any moment, and `Fit.restore` gets it back from those alone, to go on exactly as it would have. This program saves as it runs, so if it dies, run it again. Each time that it finds the budget used up, it adds 20,000. `distance_of` is the one above.
+
+```stet
+import io
+import random
+import local/simfit { Fit, Options, Prior, Proposal }
+
+fn restore_or_start() -> Fit {
+  saved = io.read("coin.fit") catch io.Error { reason: :missing, .. } {
+    priors = [Prior { name: "bias", low: 0.0, high: 1.0 }]
+    return Fit.new(priors, Options { size: 1000, budget: 20_000 }, random.new(1))
+  }
+
+  Fit.restore(saved)
+}
+
+fn main() {
+  var fit = restore_or_start()
+  if fit.outcome()?.reason == :budget_exhausted {
+    fit.loosen(Options { ..fit.options, budget: fit.options.budget + 20_000 })
+  }
+
+  // Any proposals that were out when it was saved come first.
+  while (fit.pending().first() else fit.propose()) is some(proposal) {
+    fit.report(proposal.id, distance_of(proposal))
+    if proposal.id % 1000 == 0 { io.save("coin.fit", fit.save()) }
+  }
+
+  io.save("coin.fit", fit.save())
+  if fit.outcome() is some(outcome) { Console.print("Stopped because {outcome.reason}.") }
+}
+```
+
+- **Restoring forgets whatever happened after the save, including what was spent.** Those proposals are handed out again, so over several runs you can simulate more than the budget.
+- Bytes that are cut short, damaged, added to or not a saved fit are refused with a `RestoreError`. They aren't signed, so someone could still replace them with another fit that keeps the rules.
+- With 2,000 samples, three parameters and a million proposals, saving and restoring each take under half a second. A save holds every generation, at about 50 bytes a sample, and about 80 bytes for each proposal that's unreported or waiting for an earlier one.
+
+On a running or a stopped fit, `loosen` can raise `budget`, lower `target_tolerance`, raise or remove `max_generations`, and lower `min_acceptance_rate`.
+- The budget and the limit on generations are totals, counted from the fit's start.
+- A tighter limit, or a change to any other option, is refused with a `LoosenError`, and an invalid value with an `OptionError`. Both name the option, and nothing changes.
+- A stopped fit goes on if no reason to stop still applies. Otherwise its outcome gives the first that does.
+- An unfinished generation carries on with its tolerance and its reports, even if the old target set that tolerance.
+- If the fit had stopped at its target or its limit on generations, and neither still applies, a new generation begins. Proposals that were still out don't become pending again, and their reports are accepted and dropped.
+
 ## Priors and options
 A prior is uniform from `low` to `high`, or uniform in the logarithm if it has `scale: :log`.
 
@@ -65,7 +110,7 @@ The samples describe the posterior at that tolerance, which is usually wider tha
 Weighing a generation takes time in proportion to `size` squared, about 0.5 s for 10,000 samples. Even without noise, each generation takes about 3 proposals a sample for one parameter, 20 for eight and 70 for fifteen. More parameters also need a larger `size`: with 25 that the data leaves unconstrained, 200 samples are worth about 40. If the posterior has modes far apart, halving the tolerance can double the cost of a generation.
 
 ## What's proved
-`Fit.new` accepts exactly the valid priors and options, and never panics. After that, for any order of proposals and reports:
+`Fit.new` accepts exactly the valid priors and options, and never panics. After that, for any order of proposals, reports and loosening:
 - Every proposal and every sample lies within the priors.
 - Every sample has the values that were handed out with its id, and the distance that you reported, which is finite and within its generation's tolerance.
 - The first generation's tolerance is `initial_tolerance`. Each later one is lower, but not below the target.
@@ -77,8 +122,11 @@ Weighing a generation takes time in proportion to `size` squared, about 0.5 s fo
 - Its reason is true. `:budget_exhausted` means that the whole budget was handed out, and that all the proposals since the last generation finished were reported, with too few close ones to fill another.
 - `run` returns that outcome, and reports each distance for the proposal that it was measured from. It simulates no more than what was pending plus the rest of the budget, and only fails if your function does, or returns a NaN or a negative number. That takes for granted the one line that calls your function, which is only tested.
 - A refused report changes nothing.
+- `loosen` accepts exactly the valid options that tighten no limit and change nothing else, and a refusal changes nothing. It leaves the generations, the reports and what's pending as they were. Unless it begins a new generation, it changes only the options.
 
-Apart from `Fit.new`, the proofs cover calls that return. They don't show that a call ends, and drawing a proposal retries at random until it's in range. `run` is proved for any function that can't fail or that fails with an Int, and passes other failures on by the same code. Indexes and counts are checked at run time, as is that no proposed value is a NaN.
+Whatever the bytes, a fit that `Fit.restore` returns keeps all of those rules from then on. For what was handed out and reported before the save, the proof takes the bytes' word. Reading and checking the bytes never panics. That the rest of restoring doesn't, and that it gives back the fit that you saved, is only tested.
+
+Apart from those two promises not to panic, the proofs cover calls that return. They don't show that a call ends, and drawing a proposal retries at random until it's in range. `run` is proved for any function that can't fail or that fails with an Int, and passes other failures on by the same code. Indexes and counts are checked at run time, as is that no proposed value is a NaN.
 
 These are only tested:
 - That draws follow the priors, and the weights, the perturbation and the intervals, against formulas and against models whose posteriors are known.
@@ -87,3 +135,5 @@ These are only tested:
 - That `run` calls your function once for each proposal that it simulates, and reports its answer unchanged.
 - That a small mode keeps its share of the weight, that fixed parameters change nothing else, and that the fit's random numbers aren't yours.
 - That extreme priors, and samples that shrink to a point, cause no panic and no NaN.
+- That every save can be restored and then goes on exactly as the original does, and that damaged bytes are refused.
+- That with one proposal at a time, loosening the budget, the limit on generations or the acceptance rate ends as if you'd had those limits from the start.
