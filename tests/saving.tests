@@ -174,3 +174,14 @@ test "a fit that was saved in the first format carries on" {
   fit.report(3, 9.0)
   expect kept(fit) == [(F64.infinity(), [0, 1]), (2.0, [2, 4])]
 }
+
+// This was saved, and run to its end, when the only scales were linear and log. It has both.
+const two_scales: [u8] = embed "two_scales.fit"
+
+test "a fit that was saved before there were whole numbers goes on as it would have" {
+  var fit = Fit.restore(two_scales)
+  expect fit.priors.map(prior => prior.scale) == [:linear, :linear, :log]
+
+  _ = fit.run(proposal => (proposal.values[0] - proposal.values[2]).abs())
+  expect fit.generations.size == 6 and crc.crc32(0, "{fit.generations}") == 2_351_300_611
+}
