@@ -3,15 +3,25 @@
 // The search doesn't work on parameter values, but on positions in the unit cube, where every prior
 // is uniform. So it needn't know about units or scales, and no range is wide enough to overflow it.
 // A fixed parameter has no coordinate there, since each dimension makes the search harder.
+//
+// Each value of a whole-number parameter has an equal stretch of its coordinate. Positions are
+// never rounded to match, so the weights stay right, and samples that share a value still have a
+// spread.
 
 // On a linear scale, 1 to 2 is as likely as 10 to 11. On a log scale, it's as likely as 10 to 20.
-pub type Scale = linear | log
+// The whole scale has only the whole numbers in the range, which are all equally likely.
+pub type Scale = linear | log | whole
 
 // A parameter's range, which includes both ends.
 pub data Prior { name: Text, low: F64, high: F64, scale: Scale = :linear }
 
 // Each case but the first holds the name of the parameter.
-pub type PriorError = no_priors | not_finite(Text) | reversed(Text) | not_positive(Text)
+pub type PriorError =
+  | no_priors
+  | not_finite(Text)
+  | reversed(Text)
+  | not_positive(Text)
+  | no_whole_number(Text)
 
 PriorError is Shown {
   fn text(self) -> Text {
@@ -20,6 +30,7 @@ PriorError is Shown {
       :not_finite(name) => "the range of {name} must have finite ends"
       :reversed(name) => "the range of {name} has its low end above its high end"
       :not_positive(name) => "the range of {name} must be above 0, since it's on a log scale"
+      :no_whole_number(name) => "the range of {name} must include a whole number"
     }
   }
 }
@@ -29,7 +40,11 @@ pub spec fn are_valid(priors: [Prior]) -> Bool {
 }
 
 spec fn Prior.is_valid(self) -> Bool {
-  @low.is_finite() and @high.is_finite() and @low <= @high and (@scale == :linear or @low > 0.0)
+  @low.is_finite() and @high.is_finite() and @low <= @high and match @scale {
+    :linear => true
+    :log => @low > 0.0
+    :whole => @low.ceil() <= @high.floor()
+  }
 }
 
 // Whether there's one value for each prior, and it's in that prior's range.
@@ -51,13 +66,23 @@ pub fn check_priors(priors: [Prior]) fails PriorError {
     if not (prior.low.is_finite() and prior.high.is_finite()) { fail :not_finite(prior.name) }
     if prior.low > prior.high { fail :reversed(prior.name) }
     if prior.scale == :log and prior.low <= 0.0 { fail :not_positive(prior.name) }
+    if prior.least() > prior.greatest() { fail :no_whole_number(prior.name) }
   }
 }
 
 // Returns how many coordinates a position has.
 pub fn dimensions_of(priors: [Prior]) -> Size { priors.count(prior => not prior.is_fixed()) }
 
-fn Prior.is_fixed(self) -> Bool { @low == @high }
+fn Prior.is_fixed(self) -> Bool { @least() == @greatest() }
+
+// Returns the least value that the parameter can have. Adding 0 turns the -0 of ceil(-0.5) into 0.
+fn Prior.least(self) -> F64 {
+  if @scale == :whole { @low.ceil() + 0.0 } else { @low }
+}
+
+fn Prior.greatest(self) -> F64 {
+  if @scale == :whole { @high.floor() } else { @high }
+}
 
 // Returns the parameter values at a position in the unit cube.
 pub fn values_at(priors: [Prior], position: [F64]) -> List<F64> {
@@ -68,7 +93,7 @@ pub fn values_at(priors: [Prior], position: [F64]) -> List<F64> {
   var values = List<F64>(), axis = 0
   for prior in priors {
     if prior.is_fixed() {
-      values.push(prior.low)
+      values.push(prior.least())
     } else {
       values.push(prior.value_at(position[axis]))
       axis += 1
@@ -85,12 +110,22 @@ fn Prior.value_at(self, share: F64) -> F64 {
   value = match @scale {
     :linear => interpolate(@low, @high, share)
     :log => interpolate(@low.ln(), @high.ln(), share).exp()
+    :whole => whole_number_at(@least(), @greatest(), share)
   }
 
   if value.is_nan() { panic("a point between two finite numbers is a number") }
 
-  // Rounding can carry a value just past an end, as exp(ln(x)) needn't be x.
-  value.clamp(@low, @high)
+  // Rounding can carry a value just past an end, as exp(ln(x)) needn't be x. And a share of exactly
+  // 1 is where the next whole number's stretch would begin.
+  value.clamp(@least(), @greatest())
+}
+
+fn whole_number_at(first: F64, last: F64, share: F64) -> F64 {
+  count = last - first + 1.0
+  if not count.is_finite() { return interpolate(first, last, share).floor() }
+
+  // The floor comes before the sum, which far from 0 would round some shares up to the next number.
+  first + (share * count).floor()
 }
 
 // This avoids `high - low`, which can overflow.

@@ -1,5 +1,6 @@
 fn linear(low: F64, high: F64) -> Prior { Prior { name: "x", low, high } }
 fn log(low: F64, high: F64) -> Prior { Prior { name: "x", low, high, scale: :log } }
+fn whole(low: F64, high: F64) -> Prior { Prior { name: "x", low, high, scale: :whole } }
 
 test "a position is spread evenly over a linear range, and by ratios over a log range" {
   values = values_at([linear(-2.0, 6.0), log(0.01, 100.0)], [0.25, 0.75])
@@ -30,3 +31,39 @@ test "a range that nothing can be drawn from is refused" {
   expect check_priors([linear(0.0, 1.0), linear(2.0, 1.0)]) fails :reversed("x")
   expect check_priors([log(0.0, 1.0)]) fails :not_positive("x")
 }
+
+test "each whole number has an equal stretch of positions, however far it is from 0" {
+  first = each(1.0, 0.0, -2.0, -40.0, 1e15, 2.0.powi(53) - 7.0, -(2.0.powi(53)))
+  count = each(2..=8)
+  prior = whole(first, first + F64(count - 1))
+  for i in 0..100 * count {
+    expect prior.value_at((F64(i) + 0.5) / F64(100 * count)) == first + F64(i / 100)
+  }
+
+  expect prior.value_at(0.0) == prior.low and prior.value_at(1.0) == prior.high
+}
+
+test "fractional ends stand for the whole numbers between them" {
+  share = F64(each(0..=20)) / 20.0
+  expect whole(0.2, 3.9).value_at(share) == whole(1.0, 3.0).value_at(share)
+  expect whole(-3.9, -0.2).value_at(share) == whole(-3.0, -1.0).value_at(share)
+}
+
+test "a range with one whole number fixes its parameter" {
+  values = values_at([whole(37.0, 37.0), whole(1.5, 2.5), whole(-0.5, 0.5)], [])
+  expect "{values}" == "[37, 2, 0]"
+  expect values[2].bits() == 0  // It isn't -0.
+}
+
+test "the widest range of whole numbers doesn't overflow" {
+  widest = whole(-F64.max_value(), F64.max_value())
+  expect widest.value_at(0.0) == widest.low and widest.value_at(1.0) == widest.high
+  expect (widest.value_at(0.75) / F64.max_value()).is_near(0.5, 1e-15)
+}
+
+test "a range with no whole number is refused" {
+  (low, high) = each((1.2, 1.8), (2.5, 2.5), (-0.9, -0.1), (5e-324, 5e-324))
+  expect check_priors([whole(low, high)]) fails :no_whole_number("x")
+}
+
+expect "{PriorError.no_whole_number("n")}" == "the range of n must include a whole number"

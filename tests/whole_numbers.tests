@@ -1,0 +1,91 @@
+// Fits with a parameter that's a whole number.
+
+import math
+import random
+import simfit { Fit, Generation, Options, Outcome, Prior, PriorError, Proposal }
+
+const large = Options { size: 4_000, budget: 100_000 }
+
+fn whole(low: F64, high: F64) -> Prior { Prior { name: "n", low, high, scale: :whole } }
+
+fn last_generation(outcome: Outcome) -> Generation {
+  outcome.generation else panic("the first generation keeps everything")
+}
+
+fn share_of(generation: Generation, value: Int) -> F64 {
+  math.sum_of(generation.samples, sample => {
+    if sample.values[0] == F64(value) { sample.weight } else { 0.0 }
+  })
+}
+
+test "the ends of a range are as likely as the numbers between them" {
+  var fit = Fit.new([whole(1.0, 4.0)], Options { ..large, max_generations: 1 }, random.new(1))
+  generation = last_generation(fit.run(_ => 1.0))
+  for value in 1..=4 { expect share_of(generation, value).is_near(0.25, 0.03) }
+  expect generation.samples.all(sample => [1.0, 2.0, 3.0, 4.0].has(sample.values[0]))
+
+  estimate = generation.estimates(0.95)[0]
+  expect (estimate.low, estimate.high) == (1.0, 4.0)
+}
+
+test "data that says nothing leaves whole numbers equally likely, on both sides of 0" {
+  set_time_limit(120s)
+  var fit = Fit.new([whole(-2.0, 2.0)], Options { ..large, max_generations: 4 }, random.new(1))
+  var noise = random.new(2)
+  outcome = fit.run(_ => noise.float())
+  expect outcome.reason == :generation_limit
+
+  generation = last_generation(outcome)
+  for value in -2..=2 { expect share_of(generation, value).is_near(0.2, 0.03) }
+}
+
+test "3 heads give the posterior of how many coins were tossed" {
+  set_time_limit(120s)
+  var fit = Fit.new([whole(3.0, 8.0)], large, random.new(1))
+  outcome = fit.run(proposal => {
+    coins = proposal.values[0].to_int() else panic("it's from 3 to 8")
+    var noise = random.new(proposal.seed), heads = 0
+    for _ in 0..coins { heads += Int(noise.chance(0.5)) }
+    F64((heads - 3).abs())
+  })
+
+  generation = last_generation(outcome)
+  expect outcome.reason == :target_reached and generation.tolerance == 0.0
+  for i, share in [0.084, 0.168, 0.209, 0.209, 0.183, 0.147] {
+    expect share_of(generation, 3 + i).is_near(share, 0.03)
+  }
+
+  estimate = generation.estimates(0.95)[0]
+  expect (estimate.low, estimate.median, estimate.high) == (3.0, 6.0, 8.0)
+  expect estimate.mean.is_near(5.68, 0.15)
+}
+
+fn start_mixed(n: Prior, budget: Int = 100_000) -> Fit {
+  options = Options { size: 200, budget, target_tolerance: 0.01 }
+  Fit.new([n, Prior { name: "x", low: 0.0, high: 1.0 }], options, random.new(1))
+}
+
+fn mixed_distance(proposal: Proposal) -> F64 {
+  (proposal.values[0] - 37.0).abs() + (proposal.values[1] - 0.3).abs()
+}
+
+test "the search goes on for a linear parameter after a whole number has settled" {
+  var fit = start_mixed(whole(1.0, 1_000.0))
+  outcome = fit.run(mixed_distance)
+  expect outcome.reason == :target_reached
+  expect last_generation(outcome).samples.all(sample => sample.values[0] == 37.0)
+}
+
+test "a fixed whole number gives the same generations as any other constant" {
+  var fit = start_mixed(each(whole(37.0, 37.0), whole(36.5, 37.5)))
+  var linear = start_mixed(Prior { name: "n", low: 37.0, high: 37.0 })
+  expect fit.run(mixed_distance) == linear.run(mixed_distance)
+  expect fit.generations == linear.generations
+}
+
+test "a range that's reversed or isn't finite is refused by name" {
+  expect Fit.new([whole(5.0, 2.0)], large, random.new(1)) fails PriorError(:reversed("n"))
+  expect Fit.new([whole(0.0, F64.infinity())], large, random.new(1)) fails PriorError(
+    :not_finite("n")
+  )
+}
