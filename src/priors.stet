@@ -47,15 +47,20 @@ spec fn Prior.is_valid(self) -> Bool {
   }
 }
 
-// Whether there's one value for each prior, and it's in that prior's range.
+// Whether the parameter can have this value.
+fn Prior.has(self, value: F64) -> Bool {
+  @low <= value <= @high and (@scale != :whole or value.floor() == value)
+}
+
+// Whether there's one value for each prior, and it's one that the prior has.
 pub spec fn are_within(values: [F64], priors: [Prior]) -> Bool {
-  values.size == priors.size and every i, prior in priors { prior.low <= values[i] <= prior.high }
+  values.size == priors.size and every i, prior in priors { prior.has(values[i]) }
 }
 
 pub fn allows(priors: [Prior], values: [F64]) -> Bool {
   claim result == are_within(values, priors)
 
-  values.size == priors.size and every i, prior in priors { prior.low <= values[i] <= prior.high }
+  values.size == priors.size and every i, prior in priors { prior.has(values[i]) }
 }
 
 pub fn check_priors(priors: [Prior]) fails PriorError {

@@ -99,6 +99,21 @@ test "a proposal can't be running if it was reported or never made, nor missing 
   expect Fit.restore(forged.encode()) fails :invalid
 }
 
+test "a whole-number parameter can't hold a fraction, wherever it's stored" {
+  var forged = filling()
+  forged.priors[1] = Prior { name: "fixed", low: 1.5, high: 2.5, scale: :whole }
+  expect Fit.restore(forged.encode()) succeeds
+
+  match each(0..4) {
+    0 => forged.generations[0].samples[0].values[1] = 2.25
+    1 => forged.round.kept[0].values[1] = 2.25
+    2 => forged.round.early[11].values[1] = 2.25
+    else => forged.running[10].proposal.values[1] = 2.25
+  }
+
+  expect Fit.restore(forged.encode()) fails :invalid
+}
+
 test "parents that can't be perturbed are refused" {
   lists: List<List<List<F64>>> = [[], [[0.5]], [[0.5], []], [[0.5], [2.0]]]
   for parents in lists {

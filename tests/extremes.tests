@@ -39,6 +39,11 @@ const ranges: List<(F64, F64, Scale)> = [
   (5e-324, F64.max_value(), :log),
   (5e-324, 5e-324, :log),
   (F64.max_value(), F64.max_value(), :log),
+  (-F64.max_value(), F64.max_value(), :whole),
+  (0.0, F64.max_value(), :whole),
+  (F64.max_value(), F64.max_value(), :whole),
+  (-5e-324, 5e-324, :whole),
+  (0.0, 1.0, :whole),
 ]
 
 test "the widest and narrowest priors give sound results" (seed: u64) {

@@ -77,6 +77,7 @@ const some_priors: List<Prior> = [
   Prior { name: "", low: 0.0, high: -0.0 },
   Prior { name: "wide", low: -F64.max_value(), high: F64.max_value() },
   Prior { name: "narrow", low: -5e-324, high: 5e-324 },
+  Prior { name: "count", low: -1.5, high: 3.0, scale: :whole },
 ]
 
 fn one_of<T: Copy>(choices: [T], edit rng: random.Rng) -> T { choices[rng.below(choices.size)] }

@@ -89,3 +89,57 @@ test "a range that's reversed or isn't finite is refused by name" {
     :not_finite("n")
   )
 }
+
+test "a fit with a whole number ends the same if it's saved, restored and given more budget" {
+  var short = start_mixed(whole(1.0, 1_000.0), budget: 1_000)
+  expect short.run(mixed_distance).reason == :budget_exhausted
+
+  var fit = Fit.restore(short.save()), direct = start_mixed(whole(1.0, 1_000.0))
+  fit.loosen(Options { ..fit.options, budget: 100_000 })
+  expect fit.run(mixed_distance) == direct.run(mixed_distance)
+  expect fit.generations == direct.generations
+}
+
+// Returns a number of either sign. Most are small, and some are too large to have a fraction.
+fn random_end(edit rng: random.Rng) -> F64 {
+  exponent = if rng.chance(0.1) {
+    1024
+  } else {
+    rng.below(if rng.chance(0.7) { 4 } else { 64 })
+  }
+
+  end = (2.0 * rng.float() - 1.0).ldexp(exponent)
+  if rng.chance(0.5) { end.round() } else { end }
+}
+
+test "values are whole and in range, for any range and in any place among other scales" (
+  seed: u64,
+) {
+  var rng = random.new(seed)
+  (a, b) = (random_end(edit rng), random_end(edit rng))
+  n = whole(min(a, b), max(a, b) + 1.0)
+  var priors: List<Prior> = [
+    n,
+    Prior { name: "x", low: 0.1, high: 0.9 },
+    Prior { name: "rate", low: 0.1, high: 0.9, scale: :log },
+  ]
+
+  rng.shuffle(edit priors)
+  var fit = Fit.new(priors, Options { size: 1 + rng.below(20), budget: 150 }, rng)
+  var given = List<List<F64>>()
+  _ = fit.run(proposal => {
+    given.push(proposal.values)
+    F64(proposal.seed)
+  })
+
+  for generation in fit.generations {
+    given.append(generation.samples.map(sample => sample.values))
+  }
+
+  for values in given {
+    for i, prior in priors {
+      expect prior.low <= values[i] <= prior.high
+      expect (values[i] == values[i].trunc()) == (prior == n)
+    }
+  }
+}
