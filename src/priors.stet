@@ -48,7 +48,7 @@ spec fn Prior.is_valid(self) -> Bool {
 }
 
 // Whether the parameter can have this value.
-fn Prior.has(self, value: F64) -> Bool {
+spec fn Prior.has(self, value: F64) -> Bool {
   @low <= value <= @high and (@scale != :whole or value.floor() == value)
 }
 
@@ -60,7 +60,10 @@ pub spec fn are_within(values: [F64], priors: [Prior]) -> Bool {
 pub fn allows(priors: [Prior], values: [F64]) -> Bool {
   claim result == are_within(values, priors)
 
-  values.size == priors.size and every i, prior in priors { prior.has(values[i]) }
+  values.size == priors.size and every i, prior in priors {
+    prior.low <= values[i] <= prior.high
+      and (prior.scale != :whole or values[i].floor() == values[i])
+  }
 }
 
 pub fn check_priors(priors: [Prior]) fails PriorError {
@@ -80,13 +83,28 @@ pub fn dimensions_of(priors: [Prior]) -> Size { priors.count(prior => not prior.
 
 fn Prior.is_fixed(self) -> Bool { @least() == @greatest() }
 
-// Returns the least value that the parameter can have. Adding 0 turns the -0 of ceil(-0.5) into 0.
+// Returns the least value that the parameter can have.
 fn Prior.least(self) -> F64 {
-  if @scale == :whole { @low.ceil() + 0.0 } else { @low }
+  claim if @is_valid() { @has(result) and result <= @greatest() }
+
+  proof rounding_inward(@low, @high)
+  if @scale != :whole { return @low }
+  if @low.ceil() == 0.0 { 0.0 } else { @low.ceil() }  // The ceiling of -0.5 is -0.
 }
 
 fn Prior.greatest(self) -> F64 {
+  claim if @is_valid() { @has(result) }
+
+  proof rounding_inward(@low, @high)
   if @scale == :whole { @high.floor() } else { @high }
+}
+
+// Rounding a range's ends inward makes them whole, and doesn't widen it.
+proof fn rounding_inward(low: F64, high: F64) {
+  claim if low.is_finite() { low <= low.ceil() and low.ceil().floor() == low.ceil() }
+  claim if high.is_finite() {
+    high.floor() <= high and high.floor().floor() == high.floor()
+  }
 }
 
 // Returns the parameter values at a position in the unit cube.
@@ -110,7 +128,7 @@ pub fn values_at(priors: [Prior], position: [F64]) -> List<F64> {
 
 // Returns the value that has this share of the prior's probability below it.
 fn Prior.value_at(self, share: F64) -> F64 {
-  claim if @is_valid() { @low <= result <= @high }
+  claim if @is_valid() { @has(result) }
 
   value = match @scale {
     :linear => interpolate(@low, @high, share)
@@ -126,11 +144,18 @@ fn Prior.value_at(self, share: F64) -> F64 {
 }
 
 fn whole_number_at(first: F64, last: F64, share: F64) -> F64 {
-  count = last - first + 1.0
-  if not count.is_finite() { return interpolate(first, last, share).floor() }
+  claim result.is_nan() or result.floor() == result
 
-  // The floor comes before the sum, which far from 0 would round some shares up to the next number.
-  first + (share * count).floor()
+  count = last - first + 1.0
+  value = if count.is_finite() {
+    // Far from 0, the sum would round some fractions up to the next number, so they're dropped
+    // first.
+    first + (share * count).floor()
+  } else {
+    interpolate(first, last, share)
+  }
+
+  value.floor()
 }
 
 // This avoids `high - low`, which can overflow.
