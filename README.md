@@ -90,7 +90,16 @@ On a running or a stopped fit, `loosen` can raise `budget`, lower `target_tolera
 - If the fit had stopped at its target or its limit on generations, and neither still applies, a new generation begins. Proposals that were still out don't become pending again, and their reports are accepted and dropped.
 
 ## Priors and options
-A prior is uniform from `low` to `high`, or uniform in the logarithm if it has `scale: :log`.
+A prior is uniform from `low` to `high`, or uniform in the logarithm if it has `scale: :log`. With `scale: :whole`, its values are the whole numbers in that range, all equally likely:
+
+```stet
+Prior { name: "ill on the first day", low: 1.0, high: 4.0, scale: :whole }
+```
+
+- Whole numbers come in `values` as floats, with nothing to round. They may be zero or negative, and scales can be mixed in any order.
+- Their median and the ends of their interval are whole too. Their mean isn't rounded.
+- The range's ends needn't be whole: 0.5 to 3.5 gives 1, 2 and 3. A range with just one whole number fixes the parameter, and a range with none is refused with `:no_whole_number`.
+- If the range goes past ±2^53 (about 9 × 10^15), or holds more numbers than that, floats are too coarse to give every one. The values are still whole.
 
 | Option | Default | Meaning | Reason for stopping |
 |-|-|-|-|
@@ -111,7 +120,7 @@ Weighing a generation takes time in proportion to `size` squared, about 0.5 s fo
 
 ## What's proved
 `Fit.new` accepts exactly the valid priors and options, and never panics. After that, for any order of proposals, reports and loosening:
-- Every proposal and every sample lies within the priors.
+- Every proposal and every sample lies within the priors, and has a whole number for each parameter on the whole scale.
 - Every sample has the values that were handed out with its id, and the distance that you reported, which is finite and within its generation's tolerance.
 - The first generation's tolerance is `initial_tolerance`. Each later one is lower, but not below the target.
 - Each finished generation has exactly `size` samples. They're its first close proposals in the order that they were handed out, and none was passed over for being slow. A finished generation never changes.
@@ -129,11 +138,12 @@ Whatever the bytes, a fit that `Fit.restore` returns keeps all of those rules fr
 Apart from those two promises not to panic, the proofs cover calls that return. They don't show that a call ends, and drawing a proposal retries at random until it's in range. `run` is proved for any function that can't fail or that fails with an Int, and passes other failures on by the same code. Indexes and counts are checked at run time, as is that no proposed value is a NaN.
 
 These are only tested:
+- That whole numbers are equally likely, and that their median and interval are whole.
 - That draws follow the priors, and the weights, the perturbation and the intervals, against formulas and against models whose posteriors are known.
 - That each later tolerance is the right quantile, and a generation's count of `proposals`, against a plain model of the whole fit.
 - That the samples don't depend on the number of workers, or on losing some.
 - That `run` calls your function once for each proposal that it simulates, and reports its answer unchanged.
 - That a small mode keeps its share of the weight, that fixed parameters change nothing else, and that the fit's random numbers aren't yours.
 - That extreme priors, and samples that shrink to a point, cause no panic and no NaN.
-- That every save can be restored and then goes on exactly as the original does, and that damaged bytes are refused.
+- That every save can be restored and then goes on exactly as the original does, that saves from earlier versions do too, and that damaged bytes are refused.
 - That with one proposal at a time, loosening the budget, the limit on generations or the acceptance rate ends as if you'd had those limits from the start.
