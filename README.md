@@ -147,3 +147,5 @@ These are only tested:
 - That extreme priors, and samples that shrink to a point, cause no panic and no NaN.
 - That every save can be restored and then goes on exactly as the original does, that saves from earlier versions do too, and that damaged bytes are refused.
 - That with one proposal at a time, loosening the budget, the limit on generations or the acceptance rate ends as if you'd had those limits from the start.
+
+slow/large_save.stet times saving and restoring after a million proposals. `stet test` doesn't run it, so use `stet build slow/large_save.stet -o tmp/large_save && tmp/large_save`.
