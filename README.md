@@ -127,25 +127,31 @@ Weighing a generation takes time in proportion to `size` squared, about 0.5 s fo
 - No more proposals are handed out than the budget, and no more generations finish than `max_generations`.
 - `pending()` lists exactly the unreported proposals of the generation that's filling, oldest first. A report of any other changes no generation.
 - A fit can't stall: if `propose` returns none, there's an outcome or a pending proposal.
-- There's an outcome exactly when the target or the limit on generations has been reached, or when nothing is pending and the budget or the acceptance rate allows no more proposals. It holds the last finished generation, and a late report doesn't change it.
-- Its reason is true. `:budget_exhausted` means that the whole budget was handed out, and that all the proposals since the last generation finished were reported, with too few close ones to fill another.
-- `run` returns that outcome, and reports each distance for the proposal that it was measured from. It simulates no more than what was pending plus the rest of the budget, and only fails if your function does, or returns a NaN or a negative number. That takes for granted the one line that calls your function, which is only tested.
+- There's an outcome exactly when the target or the limit on generations has been reached, or when nothing is pending and the budget or the acceptance rate allows no more proposals. It holds the last finished generation, if there is one, and a late report doesn't change it.
+- The outcome's reason is true. `:budget_exhausted` means that the whole budget was handed out, and that all the proposals since the last generation finished were reported, with too few close ones to fill another.
+- `run` returns that outcome, and reports each distance for the proposal that it was measured from. It simulates no more than what was pending plus the rest of the budget, and only fails if your function does, or returns a NaN or a negative number.
 - A refused report changes nothing.
 - `loosen` accepts exactly the valid options that tighten no limit and change nothing else, and a refusal changes nothing. It leaves the generations, the reports and what's pending as they were. Unless it begins a new generation, it changes only the options.
 
-Whatever the bytes, a fit that `Fit.restore` returns keeps all of those rules from then on. For what was handed out and reported before the save, the proof takes the bytes' word. Reading and checking the bytes never panics. That the rest of restoring doesn't, and that it gives back the fit that you saved, is only tested.
+Reading and checking saved bytes never panics. Whatever the bytes, a fit that `Fit.restore` returns keeps all of those rules from then on. It trusts the bytes for what was handed out and reported before the save.
 
-Apart from those two promises not to panic, the proofs cover calls that return. They don't show that a call ends, and drawing a proposal retries at random until it's in range. `run` is proved for any function that can't fail or that fails with an Int, and passes other failures on by the same code. Indexes and counts are checked at run time, as is that no proposed value is a NaN.
+The proofs have these limits:
+- Except for `Fit.new` and reading saved bytes, they don't rule out a panic. Indexes and counts are checked at run time, and so is the rule that no proposed value is a NaN.
+- They don't show that a call ends. Drawing a proposal retries at random until it's in range.
+- The proof of `run` takes for granted the one line that calls your function. It covers a function that can't fail or that fails with an Int. Other failures go through the same code, and are only tested.
+- They don't show that the weights and intervals are right, or that the search finds everything that fits your data.
 
 These are only tested:
-- That whole numbers are equally likely, and that their median and interval are whole.
-- That draws follow the priors, and the weights, the perturbation and the intervals, against formulas and against models whose posteriors are known.
-- That each later tolerance is the right quantile, and a generation's count of `proposals`, against a plain model of the whole fit.
+- That whole numbers are equally likely, and that their median and interval are whole. In a range of about 10^15 numbers or more, some are known to be likelier than their neighbors (see REVIEWS.md).
+- That draws follow the priors, and that the perturbation, the weights and the intervals are right. The tests use formulas, and models whose posteriors are known.
+- That each later tolerance is the right quantile, and that a generation's count of `proposals` is right. The tests use a plain model of the whole fit.
 - That the samples don't depend on the number of workers, or on losing some.
 - That `run` calls your function once for each proposal that it simulates, and reports its answer unchanged.
-- That a small mode keeps its share of the weight, that fixed parameters change nothing else, and that the fit's random numbers aren't yours.
+- That a mode with a twentieth of the weight keeps its share. Smaller ones are known to be lost at times, even with one parameter (see REVIEWS.md).
+- That fixed parameters change nothing else, and that the fit's random numbers aren't yours.
 - That extreme priors, and samples that shrink to a point, cause no panic and no NaN.
 - That every save can be restored and then goes on exactly as the original does, that saves from earlier versions do too, and that damaged bytes are refused.
+- That `Fit.restore` doesn't panic once it has checked the bytes.
 - That with one proposal at a time, loosening the budget, the limit on generations or the acceptance rate ends as if you'd had those limits from the start.
 
 slow/large_save.stet times saving and restoring after a million proposals. `stet test` doesn't run it, so use `stet build slow/large_save.stet -o tmp/large_save && tmp/large_save`.
