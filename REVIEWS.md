@@ -30,3 +30,31 @@ These are gaps that README.md names or implies, and that could hurt more than it
 - 3,000 more without whole numbers, whose saves have the same checksum under the code from before that scale (03accde).
 - For 50 saves, every cut, a flipped bit in every byte, and the save twice over. All were refused.
 - README.md's three programs.
+
+## 2027-01-08, a second review, of fada368
+The code is the same, so this looks where the first review didn't. `u`, the seeds and the default options are as above.
+
+### Bugs
+**1. With two or three parameters, a broad part of the posterior that should hold 48 to 91 samples is usually lost without warning.** The first review's bug 1 was a smaller mode, lost for about one seed in ten.
+- Input: x, y and z are linear, from -1 to 1. The distance is `min(max(|x|, |y|, |z|), (10 * u).cbrt())`, so any values sometimes fit by luck. The target is 0.05, the budget is 100,000,000, and the seed is 2.
+- Right answer: at tolerance t, the box within t of 0 is always kept, and is t³ of the prior. Everything else is kept with chance t³ / 10. So 9.1% of the weight is outside the box, and each 95% interval is -0.45 to 0.45. That part has about 5% or more at every earlier finite tolerance. Rule 7 of NOTES.md asks for it, and README.md only allows losing a tail of fewer than about 10 samples, unless there are many parameters. With `initial_tolerance: 0.05`, a size of 10,000 and enough budget, the package itself gives 9.2%, and -0.46 to 0.44.
+- What it did: it reached the target with no weight outside the box. The interval of x was -0.047 to 0.046, a tenth of the right width, and the effective size was 980. Of seeds 1 to 100, 77 lost all of that weight, each with an effective size over 950. For 93, the interval was within ±0.05, so comparing a few seeds, as README.md advises, would usually confirm the wrong answer. At a size of 4,000, none of 20 seeds lost it.
+- With two parameters, a distance of `min(max(|x|, |y|), (20 * u).sqrt())` and a target of 0.03, 4.8% belongs outside the box. 52 of the 100 seeds, including seed 1, gave it none.
+- It also rules out a model that fits. Let m be whole, from 0 to 1, beside x and y. The distance is `max(|x|, |y|)` if m is 0, and otherwise `(20 * u).sqrt()`, and the target is 0.03. Then m = 1 has at least 4.8% at every tolerance, so its interval is 0 to 1. 75 of the 100 seeds, including seed 1, gave it no weight, and 90 gave the interval 0 to 0.
+
+**2. A curved ridge isn't followed cheaply.** This is minor, as it costs simulations and gave no wrong answer.
+- Input: x and y are linear, from 0 to 1. The distance is `|x * y - 0.25|`, and the target is 0.0001.
+- Right answer: a few proposals a sample. NOTES.md says that a ridge is cheap until it's about 100,000 times as long as it's wide, and this one only gets to about 5,000. The straight ridge `|x + y - 1|` reaches the same target in 33,000 proposals.
+- What it did: the cost nearly doubled with each halving of the tolerance. Seed 1 took 2,571,657 proposals, and seed 2 ran out of budget. With log priors from 0.1 to 1, both seeds ran out on `|x + y - 1|` too.
+
+### For the owner to decide
+- **A very wide linear prior gives false certainty.** NOTES.md gives the limit of one part in 10^16, but README.md doesn't, and the log scale is no help for a range that includes 0. With x from -1e17 to 1e17, a target of 0.1 and a distance of `|x + a standard normal|`, the interval should be about -2 to 2. Seeds 1 and 2 reached the target with 0 to 0, and an effective size of 1,000.
+- **With about 30 unconstrained parameters, the search is slow and saves few simulations.** Take parameters from 0 to 1, a distance of `|first - 0.3|`, a target of 0.001 and seed 1. With 10 others it took 25,211 proposals and 0.5 s. With 30 it took 486,826 proposals and 75 s, where drawing from the priors alone needs about 500,000. README.md only warns that they need a larger `size`.
+- **README.md's proposals a sample are too low to plan a budget by.** It gives 20 for eight parameters, and 70 for fifteen. With parameters from 0 to 1 and no noise, later generations took about 25 and 160 for the Euclidean distance from a point. For the largest difference in any parameter, they took about 50, and over 400.
+
+### Tried, and found right
+- Over 40 seeds each, the mean share of: bug 1's broad part with one parameter (4.8% and 13%), the same with two (13%), and the thin arm of a cross (4.8%).
+- Normal noise under a prior of ±1e12, and the mean of narrow posteriors near 1.7e9, 1.7e12, 4.3e14 and 1.7e15.
+- 2,000,000 saves with altered bytes and a mended checksum. The 392,739 that were accepted were loosened, run on, summarized, saved and restored again, with no panic and no NaN.
+- A save of 2.5 GB, with 30,000,000 pending proposals, which restored.
+- README.md's saving program, in a separate project that used `stet add` and `stet release`. Its release and development builds ended with the same bytes, and so did a fit that was killed 36 times and resumed by either build at random.
