@@ -186,3 +186,27 @@ test "a fit that was saved before there were whole numbers goes on as it would h
   _ = fit.run(proposal => (proposal.values[0] - proposal.values[2]).abs())
   expect fit.generations.size == 6 and crc.crc32(0, "{fit.generations}") == 2_351_300_611
 }
+
+// This was saved partway through its third generation, and run to its end, when the search only
+// took steps from parents, and a whole-number range could be of any size.
+const third_generation: [u8] = embed "third_generation.fit"
+
+fn ridge_distance(proposal: Proposal) -> F64 {
+  (proposal.values[0] / 6e15 - proposal.values[1]).abs()
+}
+
+test "a generation that an earlier version began ends as it would have, and the fit goes on" {
+  var fit = Fit.restore(third_generation)
+  if each(false, true) { fit = restored(fit) }
+  expect fit.priors[0] == Prior { name: "n", low: 1.0, high: 6e15, scale: :whole }
+  expect fit.generations.size == 2 and crc.crc32(0, "{fit.generations}") == 137_541_922
+  expect fit.pending().size == 3 and crc.crc32(0, "{fit.pending()}") == 3_795_767_180
+
+  expect fit.run(ridge_distance).proposals == 139
+  expect fit.generations.size == 3 and crc.crc32(0, "{fit.generations}") == 630_834_669
+
+  fit = restored(fit)
+  fit.loosen(Options { ..fit.options, max_generations: 6 })
+  expect fit.run(ridge_distance).reason == :generation_limit
+  expect crc.crc32(0, "{fit.generations[..3]}") == 630_834_669
+}
