@@ -1,0 +1,78 @@
+// Fits posteriors that have a broad or a small part, each for many seeds, and checks how often the
+// part is lost and what share it gets.
+
+import math
+import random
+import simfit { Fit, Generation, Options, Prior, Proposal }
+
+// Returns the last generation for each seed from 1 up.
+fn posteriors(
+  priors: [Prior],
+  target_tolerance: F64,
+  seeds: Size,
+  distance: fn([F64], F64) -> F64,
+) -> List<Generation> {
+  options = Options { size: 1000, budget: 100_000_000, target_tolerance }
+  List.filled_by(seeds, i => {
+    var fit = Fit.new(priors, options, random.new(i + 1))
+    outcome = fit.run(proposal => distance(proposal.values, luck_of(proposal)))
+    if outcome.reason != :target_reached { panic("stopped early: {outcome.reason}") }
+    outcome.generation else panic("a fit that reached its target has a generation")
+  })
+}
+
+fn luck_of(proposal: Proposal) -> F64 {
+  var noise = random.new(proposal.seed)
+  noise.float()
+}
+
+data Expected { share: F64, margin: F64, most_lost: Int }
+
+fn check(part: Str, generations: [Generation], expected: Expected, is_in_part: fn([F64]) -> Bool) {
+  shares = generations.map(generation => math.sum_of(generation.samples, sample => {
+    if is_in_part(sample.values) { sample.weight } else { 0.0 }
+  }))
+
+  lost = shares.count(share => share == 0.0)
+  mean = math.sum(shares) / F64(shares.size)
+  Console.print("{part}: lost for {lost} of {shares.size} seeds, mean share {mean.to_fixed(4)}")
+  if lost > expected.most_lost { panic("it's lost too often") }
+  if not mean.is_near(expected.share, expected.margin) { panic("that's the wrong share") }
+}
+
+fn largest(values: [F64]) -> F64 { values.map(value => value.abs()).max() else 0.0 }
+
+fn linear(name: Str) -> Prior { Prior { name, low: -1.0, high: 1.0 } }
+
+fn whole(low: F64, high: F64) -> Prior { Prior { name: "n", low, high, scale: :whole } }
+
+fn main() {
+  broad = posteriors(["x", "y", "z"].map(linear), 0.05, 20, (values, luck) => {
+    min(largest(values), (10.0 * luck).cbrt())
+  })
+
+  check("a broad part", broad, Expected { share: 0.091, margin: 0.02, most_lost: 1 }, values => {
+    largest(values) > 0.05
+  })
+
+  intervals = broad.map(generation => generation.estimates(0.95)[0])
+  if intervals.count(x => x.low <= -0.1 and x.high >= 0.1) < 17 {
+    panic("too many intervals are narrow")
+  }
+
+  models = posteriors([whole(0.0, 1.0), linear("x"), linear("y")], 0.03, 20, (values, luck) => {
+    if values[0] == 0.0 { largest(values[1..]) } else { (20.0 * luck).sqrt() }
+  })
+
+  check("a model", models, Expected { share: 0.048, margin: 0.015, most_lost: 2 }, values => {
+    values[0] == 1.0
+  })
+
+  modes = posteriors([whole(1.0, 100.0)], 1.0, 200, (values, luck) => {
+    if values[0] == 90.0 { 49.0 * luck } else { (values[0] - 20.0).abs() + luck }
+  })
+
+  check("a small mode", modes, Expected { share: 0.02, margin: 0.003, most_lost: 5 }, values => {
+    values[0] == 90.0
+  })
+}
