@@ -44,6 +44,11 @@ pub fn Kernel.perturb(self, start: [F64], edit rng: Rng) -> List<F64>? {
   position
 }
 
+// Returns the step that `whiten` would convert to this noise.
+pub fn Kernel.step_of(self, noise: [F64]) -> List<F64> {
+  @factor.map(row => math.dot(row, noise[..row.size]))
+}
+
 // Converts a position to coordinates in which the kernel is the standard normal distribution.
 pub fn Kernel.whiten(self, position: [F64]) -> List<F64> {
   var whitened = List<F64>()
@@ -64,10 +69,14 @@ pub fn falloff(start: [F64], end: [F64]) -> F64 {
   math.sum_of_pairs(start, end, (a, b) => (a - b) * (a - b)) / 2.0
 }
 
+// Returns the mean of a population whose weights add up to 1.
+pub fn center_of(positions: [List<F64>], weights: [F64]) -> List<F64> {
+  List.filled_by(positions[0].size, i => weighted_mean(positions, weights, at => at[i]))
+}
+
 fn covariance(positions: [List<F64>], weights: [F64]) -> Triangle {
-  dimensions = positions[0].size
-  means = List.filled_by(dimensions, i => weighted_mean(positions, weights, at => at[i]))
-  List.filled_by(dimensions, i => List.filled_by(i + 1, j => {
+  means = center_of(positions, weights)
+  List.filled_by(means.size, i => List.filled_by(i + 1, j => {
     weighted_mean(positions, weights, at => (at[i] - means[i]) * (at[j] - means[j]))
   }))
 }
