@@ -21,7 +21,9 @@
 14. If I simulate one proposal at a time, then loosening the budget, the limit on generations or the acceptance rate ends in exactly the generations and outcome that I'd have had with those limits from the start.
 15. Bytes that are cut short, damaged, added to or not a saved fit are refused with a readable error. No bytes cause a panic.
 16. Every value that I get for a whole-number parameter, in a proposal or a sample, is a whole number.
-17. A fit that I saved with an earlier version still restores, and goes on as it would have.
+17. A fit that I saved with an earlier version still restores. Its finished generations and pending proposals stay, and a generation that was filling ends as it would have. Generations that begin later use today's search.
+18. With default options, a part of the posterior that's worth about 20 samples at every tolerance is very rarely lost, however broad or distant it is. That comes before saving simulations.
+19. Ordinary fits stay affordable. Those in tests/costs.tests take at most twice the proposals that steps from parents alone would.
 
 ## Other rules
 - A fit takes a copy of one generator at the start.
@@ -36,9 +38,10 @@
 - When the budget has been handed out, the fit still waits for every pending report, even if they're too few to finish its generation.
 - Once enough close distances are in to fill a generation, nothing more is proposed until the earlier proposals have been reported.
 - If several reasons to stop apply, the first of these is given: the target, the limit on generations, the budget, the acceptance rate.
-- The search is spread evenly over all that still fits, and not by weight, so that a small mode keeps its samples. One size of step serves all modes.
+- About four samples in five come from an even search over one convex region, which holds the last generation with a margin. The rest are steps from its samples. So the gaps between modes, and the inside of a curved ridge, are searched too.
+- Even one outlying sample widens that region, so a generation's cost can jump when a rare part turns up, and fall when it dies out.
 - If `size` is no more than the number of parameters that aren't fixed, every generation is drawn from the priors.
 - A parameter is resolved to about one part in 10^16 of its range, so a range over many orders of magnitude needs the log scale. It's never finer than about 16 digits of its value, or 13 on the log scale.
-- The search follows a ridge cheaply until it's about 100,000 times as long as it's wide. After that, its cost grows as the ridge narrows.
+- The search follows a straight ridge cheaply until it's about 100,000 times as long as it's wide. After that, its cost grows as the ridge narrows, as a curved ridge's does from the start.
 - Loosening past the target or the limit on generations begins the next generation at once, even if the budget has run out. Its tolerance is then set, and lowering the target again doesn't change it.
-- With 2,000 samples a generation and a million proposals made, saving and restoring each take a few seconds at most.
+- With 2,000 samples a generation and a million proposals made, saving and restoring each take a few seconds at most. Restoring takes time in proportion to `size` squared if a later generation is under way.

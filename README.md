@@ -80,7 +80,8 @@ fn main() {
 
 - **Restoring forgets whatever happened after the save, including what was spent.** Those proposals are handed out again, so over several runs you can simulate more than the budget.
 - Bytes that are cut short, damaged, added to or not a saved fit are refused with a `RestoreError`. They aren't signed, so someone could still replace them with another fit that keeps the rules.
-- With 2,000 samples, three parameters and a million proposals, saving and restoring each take under half a second. A save holds every generation, at about 50 bytes a sample, and about 80 bytes for each proposal that's unreported or waiting for an earlier one.
+- A fit that an earlier version saved still restores. A generation that was filling ends as it would have, and later ones use today's search, so their samples may differ. An earlier version may refuse today's saves.
+- With 2,000 samples, three parameters and a million proposals, saving and restoring each take under half a second. Restoring a much larger `size` is slower (see Costs). A save holds every generation, at about 50 bytes a sample, and about 80 bytes for each proposal that's unreported or waiting for an earlier one.
 
 On a running or a stopped fit, `loosen` can raise `budget`, lower `target_tolerance`, raise or remove `max_generations`, and lower `min_acceptance_rate`.
 - The budget and the limit on generations are totals, counted from the fit's start.
@@ -114,9 +115,32 @@ Prior { name: "ill on the first day", low: 1.0, high: 4.0, scale: :whole }
 ## Results
 An `Outcome` has the `reason`, the number of `proposals` spent, and the last complete `generation`, if there is one. `fit.generations` has all of them so far. A generation has its `tolerance` and its `samples`, each with `values`, a `distance` and a `weight`. `estimates(level)` gives each parameter's weighted mean, median and equal-tailed interval. To summarize part of the posterior, call it on `Generation { ..generation, samples: chosen }`, with at least one sample.
 
-The samples describe the posterior at that tolerance, which is usually wider than the exact one. Use hundreds of samples or more, and don't trust intervals if `effective_size()` is small. A large one doesn't show that nothing was missed: a mode or a long tail that would hold fewer than about 10 samples can be lost, and with many parameters so can a larger one. So compare fits from different seeds. Passing one generator to two fits gives the same fit twice.
+The samples describe the posterior at that tolerance, which is usually wider than the exact one. Use hundreds of samples or more, and don't trust intervals if `effective_size()` is small. Passing one generator to two fits gives the same fit twice.
 
-Weighing a generation takes time in proportion to `size` squared, about 0.5 s for 10,000 samples. Even without noise, each generation takes about 3 proposals a sample for one parameter, 20 for eight and 70 for fifteen. More parameters also need a larger `size`: with 25 that the data leaves unconstrained, 200 samples are worth about 40. If the posterior has modes far apart, halving the tolerance can double the cost of a generation.
+### What can be missed
+Besides perturbing the kept samples, the search spreads evenly over the whole region that holds them. So a part of the posterior is very rarely lost if it's worth about 20 samples, which is 2% of the weight at a `size` of 1,000. It may be a distant mode, a broad tail or one of several models. That's with the default `quantile`.
+
+**A part has to be that large at every tolerance on the way, and not just at the last.** One that's smaller at any stage can vanish for good, even if it would have ended as the main mode. Say that one whole number in 1,000 fits exactly, and a wide basin elsewhere fits roughly. The exact one has 91% of the final posterior, but it begins as one sample in 1,000, and about one seed in five loses it. Nothing warns you: the effective size stays high, and other seeds may lose the same part. If you suspect such a part:
+- Raise `size` to 20 divided by the least share that the part has on the way.
+- Or set `initial_tolerance` to your target. That draws one generation straight from the priors, so there's no earlier stage at which to lose anything, but it takes the most simulations.
+- Or fit each region or model separately, with priors narrowed to it. Each fit then shows the shape of its part, but not its share.
+
+### Costs
+The search would rather spend simulations than lose a part. At worst, a generation takes about as many as drawing from the priors would at its tolerance. These were measured with a `size` of 1,000 and the default `quantile`:
+
+| Posterior | Proposals a sample, in each later generation |
+|-|-|
+| One mode, no noise, Euclidean distance | About 3 for one parameter, 7 for eight and 12 for fifteen |
+| The same, with the largest difference as the distance | About 60 for eight parameters, and 500 for fifteen |
+| One parameter that matters, among 30 that don't | About 6 |
+| A straight ridge, up to 100,000 times as long as it's wide | About 3 |
+| A curved ridge, such as x * y = 0.25 | It doubles when the tolerance halves: over 1,000 at 0.0001 |
+| Modes far apart | It doubles when the tolerance halves, for each direction in which they're spread. So it's 8 times as much for modes at the corners of a cube |
+| A broad part around a narrow mode, or heavy tails | As many as drawing from a range that holds all of it, which may be the whole of the priors |
+
+Noise adds to all of these, since even the best values then fit only some of the time. A ridge that's straight on the linear scale is curved on the log scale.
+
+Finishing a generation takes time in proportion to `size` squared: about 1 s for 10,000 samples, and 30 s for 50,000. Restoring a fit that has a later generation under way takes about half as long as that. With a ridge among 20 or more unconstrained parameters, drawing a proposal can take over 0.1 ms.
 
 ## What's proved
 `Fit.new` accepts exactly the valid priors and options, and never panics. After that, for any order of proposals, reports and loosening:
@@ -147,11 +171,12 @@ These are only tested:
 - That each later tolerance is the right quantile, and that a generation's count of `proposals` is right. The tests use a plain model of the whole fit.
 - That the samples don't depend on the number of workers, or on losing some.
 - That `run` calls your function once for each proposal that it simulates, and reports its answer unchanged.
-- That a mode with a twentieth of the weight keeps its share. Smaller ones are known to be lost at times, even with one parameter (see REVIEWS.md).
+- That a part worth about 20 samples at every tolerance keeps its share. The tests draw modes, ridges and broad parts in up to four parameters.
+- What ordinary fits cost.
 - That fixed parameters change nothing else, and that the fit's random numbers aren't yours.
 - That extreme priors, and samples that shrink to a point, cause no panic and no NaN.
-- That every save can be restored and then goes on exactly as the original does, that saves from earlier versions do too, and that damaged bytes are refused.
+- That every save can be restored and then goes on exactly as the original does, that a save from an earlier version ends its generation as it would have, and that damaged bytes are refused.
 - That `Fit.restore` doesn't panic once it has checked the bytes.
 - That with one proposal at a time, loosening the budget, the limit on generations or the acceptance rate ends as if you'd had those limits from the start.
 
-slow/large_save.stet times saving and restoring after a million proposals. `stet test` doesn't run it, so use `stet build slow/large_save.stet -o tmp/large_save && tmp/large_save`.
+`stet test` doesn't run the programs in slow/, so build and run each, as in `stet build slow/many_seeds.stet -o tmp/slow && tmp/slow`. many_seeds.stet counts how often parts are lost, and large_save.stet times saving and restoring after a million proposals.

@@ -12,7 +12,7 @@ const refits = 2
 // The radius grows by this factor, or by less if the volume would grow by more than that one.
 // Without a margin, each generation would lose a little more of a part that has few samples.
 const radius_margin = 1.2
-const volume_margin = 2.0
+const volume_margin = 1.5
 
 // The radius is in the kernel's whitened coordinates.
 pub type Ellipsoid { center: List<F64>, shape: Kernel, radius: F64 }
@@ -27,8 +27,8 @@ pub fn Ellipsoid.around(positions: [List<F64>]) -> Ellipsoid? {
   }
 
   // A few members don't show how far their part goes, and the shape bends to suit them. So it has
-  // to hold each member as it would if that one had been left out of the fitting, which follows
-  // from the member's leverage.
+  // to reach as far as each member would seem to be if it had been left out of the fitting. The
+  // leverage gives a little over the square of that, so the radius is never 0.
   var farthest = 0.0
   for i, leverage in ellipsoid.leverages(positions, weights) {
     if not (leverage < 1.0) { return none }

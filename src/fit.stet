@@ -422,6 +422,7 @@ pub fn Fit.save(self) -> List<u8> {
     parents: if @round.is_full() { none } else { @sampler.parent_positions() },
     rng: @rng,
     seeds: @seeds,
+    has_cover: not @round.is_full() and @sampler.has_cover(),
   }.encode()
 }
 

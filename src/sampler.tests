@@ -27,9 +27,10 @@ test "as many draws come from the prior as the weights allow for" {
 }
 
 test "weighted draws are uniform again, though the parents crowd into a corner" {
-  sampler = Sampler.around([[0.0, 0.0], [0.7, 0.2], [0.1, 0.7]], [0.7, 0.2, 0.1])
+  (has_cover, crowded) = each((false, 7_000), (true, 5_200))
+  sampler = Sampler.around([[0.0, 0.0], [0.7, 0.2], [0.1, 0.7]], [0.7, 0.2, 0.1], has_cover)
   positions = sampler.draw_many(20_000)
-  expect positions.count(at => at[0] < 0.5 and at[1] < 0.5) > 7_000
+  expect positions.count(at => at[0] < 0.5 and at[1] < 0.5) > crowded
 
   var quarters = [0.0; 4]
   for i, weight in sampler.weigh(positions) {
@@ -37,6 +38,20 @@ test "weighted draws are uniform again, though the parents crowd into a corner" 
   }
 
   for quarter in quarters { expect quarter.is_near(0.25, 0.012) }
+}
+
+test "weighted draws are uniform again across the edge of the cover" {
+  parents: List<List<F64>> = List.filled_by(20, i => [0.405 + 0.01 * F64(i)])
+  sampler = Sampler.around(parents, List.filled(20, 0.05))
+  positions = sampler.draw_many(100_000).filter(at => 0.3 <= at[0] < 0.7)
+  expect positions.count(at => at[0] < 0.35) < positions.size / 30
+
+  var eighths = [0.0; 8]
+  for i, weight in sampler.weigh(positions) {
+    eighths[((positions[i][0] - 0.3) * 20.0).to_int() else panic("it's a number")] += weight
+  }
+
+  for eighth in eighths { expect eighth.is_near(0.125, 0.012) }
 }
 
 test "positions far from every parent share the weight evenly" {

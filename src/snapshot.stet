@@ -40,6 +40,7 @@ pub data Snapshot {
   parents: List<List<F64>>?,  // The last generation's positions, if they're being perturbed.
   rng: Rng,
   seeds: Rng,
+  has_cover: Bool = false,  // Earlier versions only took steps, and their generations end that way.
 }
 
 Snapshot is Bytes { is_saved = true }
@@ -68,7 +69,7 @@ pub fn Snapshot.decode(saved: [u8]) -> Snapshot fails RestoreError {
 
 pub fn Snapshot.sampler(self) -> Sampler {
   positions = @parents else return Sampler.of_prior(dimensions_of(@priors))
-  Sampler.around(positions, @generations[@generations.size - 1].weights())
+  Sampler.around(positions, @generations[@generations.size - 1].weights(), @has_cover)
 }
 
 // Anyone can make a checksum, so this checks all that a fit promises or relies on.

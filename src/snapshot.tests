@@ -156,3 +156,18 @@ test "forged bytes are refused, or give a fit that runs to an outcome" (seed: u6
     }
   }
 }
+
+const third_generation: [u8] = embed "../tests/third_generation.fit"
+
+test "a save from before the cover gets one for the generations that begin later" {
+  var fit = Fit.restore(third_generation)
+  fit.loosen(Options { ..fit.options, max_generations: each(3, 4) })  // With 3, it stops between.
+  while fit.generations.size < 3 {
+    expect not Snapshot.decode(fit.save()).has_cover
+    proposal = (fit.pending().first() else fit.propose()) else panic("it has budget left")
+    fit.report(proposal.id, 0.0)
+  }
+
+  fit.loosen(Options { ..fit.options, max_generations: 4 })
+  expect Snapshot.decode(fit.save()).has_cover
+}

@@ -61,7 +61,7 @@ test "the widest and narrowest priors give sound results" (seed: u64) {
 test "a population that shrinks to a point stays sound, even at an end of its range" {
   best = each(0.0, 0.3, 1.0)
   priors = List.filled_by(each(1, 3), i => Prior { name: "x{i}", low: 0.0, high: 1.0 })
-  var fit = Fit.new(priors, Options { size: 30, budget: 30_000, quantile: 0.2 }, random.new(1))
+  var fit = Fit.new(priors, Options { size: 30, budget: 90_000, quantile: 0.2 }, random.new(1))
   outcome = fit.run(proposal => math.sum_of(proposal.values, value => (value - best).abs()))
   expect outcome.generation is some(last) and last.tolerance < 1e-15
   expect find_flaw(fit) is none

@@ -59,10 +59,9 @@ test "two separate modes get weight in proportion to their widths" {
     min((values[0] + 2.0).abs(), 9.0 * (values[0] - 2.0).abs())
   })
 
-  // A tenth of the weight belongs at 2, and the rest at -2. The search visits the narrow mode less
-  // than that, so this only holds because of the weights.
+  // A tenth of the weight belongs at 2, and the rest at -2. So does a tenth of the samples.
   expect generation.estimates()[0].mean.is_near(-1.6, 0.07)
-  expect 200 < generation.samples.count(sample => sample.values[0] > 0.0) < 330
+  expect 335 < generation.samples.count(sample => sample.values[0] > 0.0) < 465
 }
 
 test "a thin ridge is followed cheaply, and keeps its full length" {
