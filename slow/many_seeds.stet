@@ -75,4 +75,11 @@ fn main() {
   check("a small mode", modes, Expected { share: 0.02, margin: 0.003, most_lost: 5 }, values => {
     values[0] == 90.0
   })
+
+  tops = posteriors([whole(1.0, 1e12)], 1.0, 10, (values, _) => 1e12 - values[0])
+  for top in [1e12 - 1.0, 1e12] {
+    check("{top}", tops, Expected { share: 0.5, margin: 0.03, most_lost: 0 }, values => {
+      values[0] == top
+    })
+  }
 }

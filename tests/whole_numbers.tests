@@ -143,3 +143,33 @@ test "values are whole and in range, for any range and in any place among other 
     }
   }
 }
+
+test "a range whose numbers can't be equally likely is refused" {
+  (low, high) = each((1.0, 6e15), (0.0, 1e12), (2.0.powi(53), 2.0.powi(53) + 8.0))
+  expect Fit.new([whole(low, high)], large, random.new(1)) fails PriorError(_)
+}
+
+test "the largest ranges, a lone huge number and fractional ends are accepted" {
+  prior = each(
+    whole(1.0, 1e12),
+    whole(2.0.powi(53) - 8.0, 2.0.powi(53)),
+    whole(1e20, 1e20),
+    whole(0.5, 3.5),
+    Prior { name: "x", low: 1.0, high: 6e15 },
+  )
+
+  expect Fit.new([prior], large, random.new(1)) succeeds
+}
+
+test "the top two of 10^12 numbers are equally likely" {
+  set_time_limit(120s)
+  options = Options { size: 1000, budget: 100_000_000, target_tolerance: 1.0 }
+  var fit = Fit.new([whole(1.0, 1e12)], options, random.new(1))
+  outcome = fit.run(proposal => 1e12 - proposal.values[0])
+  expect outcome.reason == :target_reached
+
+  // The margin is three standard errors.
+  for value in [999_999_999_999, 1_000_000_000_000] {
+    expect share_of(last_generation(outcome), value).is_near(0.5, 0.05)
+  }
+}
