@@ -1,3 +1,7 @@
+import random
+import ./fit { Fit }
+import ./options { Options }
+
 fn linear(low: F64, high: F64) -> Prior { Prior { name: "x", low, high } }
 fn log(low: F64, high: F64) -> Prior { Prior { name: "x", low, high, scale: :log } }
 fn whole(low: F64, high: F64) -> Prior { Prior { name: "x", low, high, scale: :whole } }
@@ -67,3 +71,35 @@ test "a range with no whole number is refused" {
 }
 
 expect "{PriorError.no_whole_number("n")}" == "the range of n must include a whole number"
+
+// A draw from the prior is one of this many evenly spaced positions.
+const positions = 1 << 53
+
+// Returns how many of those positions give a value whose offset from the low end is below this.
+fn Prior.positions_below(self, offset: Int) -> Int {
+  var low = 0, high = positions
+  while low < high {
+    middle = (low + high) / 2
+    if @value_at(F64(middle) / F64(positions)) - @low < F64(offset) {
+      low = middle + 1
+    } else {
+      high = middle
+    }
+  }
+
+  low
+}
+
+test "in any range that a new fit accepts, each whole number is as likely as the rest" (seed: u64) {
+  var rng = random.new(seed)
+  for _ in 0..20 {
+    low = (2.0 * rng.float() - 1.0).ldexp(rng.below(57)).round()
+    prior = whole(low, low + rng.float().ldexp(rng.below(57)).round())
+    _ = Fit.new([prior], Options { size: 1, budget: 1 }, rng) catch _ { continue }
+
+    count = (prior.high - prior.low).to_int() else panic("it's below 2^57")
+    offset = rng.below(count + 1)
+    own = prior.positions_below(offset + 1) - prior.positions_below(offset)
+    expect (F64(own) * F64(count + 1) / F64(positions)).is_near(1.0, 0.001)
+  }
+}
