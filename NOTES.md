@@ -1,8 +1,7 @@
 # Notes
 
 ## Open questions about the spec
-- Should a whole-number range with a fractional end be refused? For now it means the whole numbers inside it, so 0.5 to 3.5 gives 1, 2 and 3. It's refused only if there are none. That includes 2.5 to 2.5, though equal ends usually fix a parameter, since no value could keep both rules 1 and 16.
-- Should a whole-number range be refused if it goes past ±2^53 (about 9 × 10^15), or holds more numbers than that? For now it's accepted like any other range. Its values are whole and evenly spread, but floats are too coarse to give every whole number in it.
+None.
 
 ## Rules that must always hold
 1. Every proposal that I'm given, and every sample that's kept, lies within my priors.
@@ -21,7 +20,7 @@
 14. If I simulate one proposal at a time, then loosening the budget, the limit on generations or the acceptance rate ends in exactly the generations and outcome that I'd have had with those limits from the start.
 15. Bytes that are cut short, damaged, added to or not a saved fit are refused with a readable error. No bytes cause a panic.
 16. Every value that I get for a whole-number parameter, in a proposal or a sample, is a whole number.
-17. A fit that I saved with an earlier version still restores. Its finished generations and pending proposals stay, and a generation that was filling ends as it would have. Generations that begin later use today's search.
+17. A fit that I saved with an earlier version still restores, even with a range that a new fit would refuse. Its finished generations and pending proposals stay, and a generation that was filling ends as it would have. Generations that begin later use today's search.
 18. With default options, a part of the posterior that's worth about 20 samples at every tolerance is very rarely lost, however broad or distant it is. That comes before saving simulations.
 19. Ordinary fits stay affordable. Those in tests/costs.tests take at most twice the proposals that steps from parents alone would.
 
@@ -31,6 +30,8 @@
 - Part of a generation is never returned. The whole budget is spent even if what's left can't fill one, since a larger budget can use those simulations.
 - A distance that equals the tolerance is kept, and a prior includes both its ends. Equal ends fix a parameter, which then has no effect on the search. So does a whole-number range that holds just one whole number.
 - The whole numbers in a range are all equally likely before the data is seen, including those at its ends.
+- A whole-number range from 2.5 to 2.5 is refused, though equal ends usually fix a parameter, since it holds no whole number.
+- A range that breaks both limits on whole numbers is refused for holding too many.
 - A NaN or negative distance, an unknown id and a second report of one proposal are all refused. A first report that comes after its generation has filled is accepted and dropped.
 - If ties make the quantile equal to the current tolerance, the next tolerance is the next kept distance down. If there's none, it's the next float down, so a fit that can't improve runs until its budget or `min_acceptance_rate` stops it.
 - A tolerance is never lowered past the target.

@@ -100,7 +100,7 @@ Prior { name: "ill on the first day", low: 1.0, high: 4.0, scale: :whole }
 - Whole numbers come in `values` as floats, with nothing to round. They may be zero or negative, and scales can be mixed in any order.
 - Their median and the ends of their interval are whole too. Their mean isn't rounded.
 - The range's ends needn't be whole: 0.5 to 3.5 gives 1, 2 and 3. A range with just one whole number fixes the parameter, and a range with none is refused with `:no_whole_number`.
-- If the range goes past ±2^53 (about 9 × 10^15), or holds more numbers than that, floats are too coarse to give every one. The values are still whole.
+- Floats are too coarse to make the numbers equally likely in a huge range. So one that holds more than 10^12 is refused with `:too_many_whole_numbers`, and one that holds several and has an end beyond ±2^53 (about 9 × 10^15) with `:whole_numbers_too_large`. A fit that was saved with such a range still restores, and its numbers stay uneven.
 
 | Option | Default | Meaning | Reason for stopping |
 |-|-|-|-|
@@ -166,7 +166,7 @@ The proofs have these limits:
 - They don't show that the weights and intervals are right, or that the search finds everything that fits your data.
 
 These are only tested:
-- That whole numbers are equally likely, and that their median and interval are whole. In a range of about 10^15 numbers or more, some are known to be likelier than their neighbors (see REVIEWS.md).
+- That whole numbers are equally likely, and that their median and interval are whole. In the largest ranges, their chances are equal to within 0.1%.
 - That draws follow the priors, and that the perturbation, the weights and the intervals are right. The tests use formulas, and models whose posteriors are known.
 - That each later tolerance is the right quantile, and that a generation's count of `proposals` is right. The tests use a plain model of the whole fit.
 - That the samples don't depend on the number of workers, or on losing some.

@@ -5,7 +5,10 @@ import ./generation { Generation, Sample }
 import ./options {
   LoosenError, OptionError, Options, find_forbidden_change, find_invalid, next_tolerance,
 }
-import ./priors { Prior, PriorError, are_valid, are_within, check_priors, dimensions_of, values_at }
+import ./priors {
+  Prior, PriorError, are_resolved, are_valid, are_within, check_priors, check_resolution,
+  dimensions_of, values_at,
+}
 import ./round { Draw, Proposal, Round, Trial, close_reports, were_proposed }
 import ./sampler { Sampler }
 import ./snapshot { RestoreError, Snapshot, history_explains_generations, history_explains_round }
@@ -170,7 +173,7 @@ spec fn Fit.has_ended_with(self, outcome: Outcome) -> Bool {
 pub fn Fit.new(priors: [Prior], options: Options, take rng: Rng) -> Fit
     fails PriorError | OptionError {
   claim never panics
-  claim succeeds == (are_valid(priors) and options.are_valid())
+  claim succeeds == (are_valid(priors) and are_resolved(priors) and options.are_valid())
   claim if succeeds {
     identical(result.priors, priors) and identical(result.options, options)
   }
@@ -180,6 +183,7 @@ pub fn Fit.new(priors: [Prior], options: Options, take rng: Rng) -> Fit
   }
 
   check_priors(priors)
+  check_resolution(priors)
   if find_invalid(options) is some(problem) { fail problem }
 
   first_rng = next_generator(edit rng)

@@ -8,6 +8,12 @@
 // never rounded to match, so the weights stay right, and samples that share a value still have a
 // spread.
 
+// There are about 10^16 positions on an axis, so each of this many whole numbers gets thousands.
+const most_whole_numbers = 1e12
+
+// Beyond 2^53, some whole numbers aren't floats.
+const largest_exact = 9_007_199_254_740_992.0
+
 // On a linear scale, 1 to 2 is as likely as 10 to 11. On a log scale, it's as likely as 10 to 20.
 // The whole scale has only the whole numbers in the range, which are all equally likely.
 pub type Scale = linear | log | whole
@@ -22,6 +28,8 @@ pub type PriorError =
   | reversed(Text)
   | not_positive(Text)
   | no_whole_number(Text)
+  | too_many_whole_numbers(Text)
+  | whole_numbers_too_large(Text)
 
 PriorError is Shown {
   fn text(self) -> Text {
@@ -31,6 +39,9 @@ PriorError is Shown {
       :reversed(name) => "the range of {name} has its low end above its high end"
       :not_positive(name) => "the range of {name} must be above 0, since it's on a log scale"
       :no_whole_number(name) => "the range of {name} must include a whole number"
+      :too_many_whole_numbers(name) => "the range of {name} must hold at most 10^12 whole numbers"
+      :whole_numbers_too_large(name) =>
+        "the range of {name} must be within ±2^53, since it holds several whole numbers"
     }
   }
 }
@@ -44,6 +55,19 @@ spec fn Prior.is_valid(self) -> Bool {
     :linear => true
     :log => @low > 0.0
     :whole => @low.ceil() <= @high.floor()
+  }
+}
+
+// Whether floats are fine enough to make the numbers in each whole range equally likely. Only a new
+// fit needs this, since one that an earlier version saved has to carry on.
+pub spec fn are_resolved(priors: [Prior]) -> Bool {
+  every prior in priors {
+    (first, last) = (prior.low.ceil(), prior.high.floor())
+    prior.scale != :whole
+      or first == last
+      or (last - first < 1e12
+        and -9_007_199_254_740_992.0 <= first
+        and last <= 9_007_199_254_740_992.0)
   }
 }
 
@@ -75,6 +99,17 @@ pub fn check_priors(priors: [Prior]) fails PriorError {
     if prior.low > prior.high { fail :reversed(prior.name) }
     if prior.scale == :log and prior.low <= 0.0 { fail :not_positive(prior.name) }
     if prior.least() > prior.greatest() { fail :no_whole_number(prior.name) }
+  }
+}
+
+pub fn check_resolution(priors: [Prior]) fails PriorError {
+  claim if are_valid(priors) { succeeds == are_resolved(priors) }
+
+  for prior in priors {
+    (first, last) = (prior.low.ceil(), prior.high.floor())
+    if prior.scale != :whole or first == last { continue }
+    if not (last - first < most_whole_numbers) { fail :too_many_whole_numbers(prior.name) }
+    if first < -largest_exact or last > largest_exact { fail :whole_numbers_too_large(prior.name) }
   }
 }
 

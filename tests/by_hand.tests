@@ -2,11 +2,25 @@
 
 import random
 import simfit { Fit, Options, Prior, Proposal }
+import ../src/snapshot { Snapshot }
 
 pub const usual = Options { size: 2, budget: 10 }
 
 pub fn start(options: Options) -> Fit {
   Fit.new([Prior { name: "x", low: 0.0, high: 1.0 }], options, random.new(1))
+}
+
+// Starts a fit whose whole-number ranges may be too large for a new one, by restoring it as an
+// earlier version would have saved it.
+pub fn start_unlimited(priors: [Prior], options: Options, rng: random.Rng) -> Fit {
+  stand_ins = priors.map(prior => if prior.scale == :whole {
+    Prior { ..prior, scale: :linear }
+  } else {
+    prior
+  })
+
+  saved = Fit.new(stand_ins, options, rng).save()
+  Fit.restore(Snapshot { ..Snapshot.decode(saved), priors }.encode())
 }
 
 pub fn next_proposal(edit fit: Fit) -> Proposal {

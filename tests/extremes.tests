@@ -4,6 +4,7 @@
 import math
 import random
 import simfit { Fit, Options, Prior, Scale }
+import ./by_hand { start_unlimited }
 
 // Returns the first thing that's wrong with a save, or any generation's weights or estimates.
 fn find_flaw(fit: Fit) -> Text? {
@@ -53,7 +54,7 @@ test "the widest and narrowest priors give sound results" (seed: u64) {
     Prior { name: "x{i}", low, high, scale }
   })
 
-  var fit = Fit.new(priors, Options { size: 1 + rng.below(20), budget: 150 }, rng)
+  var fit = start_unlimited(priors, Options { size: 1 + rng.below(20), budget: 150 }, rng)
   outcome = fit.run(proposal => F64(proposal.seed))
   expect outcome.generation is not none and find_flaw(fit) is none
 }

@@ -3,6 +3,7 @@
 import math
 import random
 import simfit { Fit, Generation, Options, Outcome, Prior, PriorError, Proposal }
+import ./by_hand { start_unlimited }
 
 const large = Options { size: 4_000, budget: 100_000 }
 
@@ -125,7 +126,7 @@ test "values are whole and in range, for any range and in any place among other 
   ]
 
   rng.shuffle(edit priors)
-  var fit = Fit.new(priors, Options { size: 1 + rng.below(20), budget: 150 }, rng)
+  var fit = start_unlimited(priors, Options { size: 1 + rng.below(20), budget: 150 }, rng)
   var given = List<List<F64>>()
   _ = fit.run(proposal => {
     given.push(proposal.values)
@@ -144,15 +145,26 @@ test "values are whole and in range, for any range and in any place among other 
   }
 }
 
-test "a range whose numbers can't be equally likely is refused" {
-  (low, high) = each((1.0, 6e15), (0.0, 1e12), (2.0.powi(53), 2.0.powi(53) + 8.0))
-  expect Fit.new([whole(low, high)], large, random.new(1)) fails PriorError(_)
+test "a range whose numbers can't be equally likely is refused by name" {
+  many = each(whole(1.0, 6e15), whole(0.0, 1e12), whole(-F64.max_value(), F64.max_value()))
+  expect Fit.new([many], large, random.new(1)) fails PriorError(:too_many_whole_numbers("n"))
+
+  edge = 2.0.powi(53)
+  far = each(whole(edge, edge + 8.0), whole(-edge - 2.0, -edge))
+  expect Fit.new([far], large, random.new(1)) fails PriorError(:whole_numbers_too_large("n"))
 }
+
+expect "{PriorError.too_many_whole_numbers("n")}"
+  == "the range of n must hold at most 10^12 whole numbers"
+
+expect "{PriorError.whole_numbers_too_large("n")}"
+  == "the range of n must be within ±2^53, since it holds several whole numbers"
 
 test "the largest ranges, a lone huge number and fractional ends are accepted" {
   prior = each(
     whole(1.0, 1e12),
     whole(2.0.powi(53) - 8.0, 2.0.powi(53)),
+    whole(-0.5, 1e12 - 0.5),
     whole(1e20, 1e20),
     whole(0.5, 3.5),
     Prior { name: "x", low: 1.0, high: 6e15 },
