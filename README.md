@@ -42,7 +42,7 @@ To use your own workers, call `propose` and `report` in place of `run`. With `im
 - Each proposal is charged to the budget, so take only as many as you're ready to simulate. `propose` returns none when the fit has stopped, or needs reports first.
 - Report in any order. The same generator and distances give the same samples, however many workers there are. More workers do spend more of the budget, on proposals that were out when their generation filled, so it may cover fewer generations.
 - Report `F64.infinity()` for a simulation that failed, which is never kept. Don't do that for one that's merely slow, or fast simulations get their advantage back.
-- `pending()` lists the proposals whose reports may still matter. Run one again if its worker is lost, and cancel any that's no longer listed.
+- `pending()` lists the proposals whose reports may still matter. Run one again if its worker is lost, and cancel any that's no longer listed. Making the list takes longer the more there are, so to take one at a time, call `first_pending()`.
 
 ## Saving a fit and going further
 `fit.save()` returns the fit as bytes at any moment, and `Fit.restore` gets it back from those alone, to go on exactly as it would have. This program saves as it runs, so if it dies, run it again. Each time that it finds the budget used up, it adds 20,000. `distance_of` is the one above.
@@ -67,10 +67,12 @@ fn main() {
     fit.loosen(Options { ..fit.options, budget: fit.options.budget + 20_000 })
   }
 
-  // Any proposals that were out when it was saved come first.
-  while (fit.pending().first() else fit.propose()) is some(proposal) {
+  // Any proposals that were out when it was saved come first. Each save holds all of those that
+  // are left, so if there are many, it saves less often.
+  save_every = 1000 + fit.pending().size / 10
+  while (fit.first_pending() else fit.propose()) is some(proposal) {
     fit.report(proposal.id, distance_of(proposal))
-    if proposal.id % 1000 == 0 { io.save("coin.fit", fit.save()) }
+    if proposal.id % save_every == 0 { io.save("coin.fit", fit.save()) }
   }
 
   io.save("coin.fit", fit.save())
@@ -149,7 +151,7 @@ Finishing a generation takes time in proportion to `size` squared: about 1 s for
 - The first generation's tolerance is `initial_tolerance`. Each later one is lower, but not below the target.
 - Each finished generation has exactly `size` samples. They're its first close proposals in the order that they were handed out, and none was passed over for being slow. A finished generation never changes.
 - No more proposals are handed out than the budget, and no more generations finish than `max_generations`.
-- `pending()` lists exactly the unreported proposals of the generation that's filling, oldest first. A report of any other changes no generation.
+- `pending()` lists exactly the unreported proposals of the generation that's filling, oldest first, and `first_pending()` gives the oldest. A report of any other changes no generation.
 - A fit can't stall: if `propose` returns none, there's an outcome or a pending proposal.
 - There's an outcome exactly when the target or the limit on generations has been reached, or when nothing is pending and the budget or the acceptance rate allows no more proposals. It holds the last finished generation, if there is one, and a late report doesn't change it.
 - The outcome's reason is true. `:budget_exhausted` means that the whole budget was handed out, and that all the proposals since the last generation finished were reported, with too few close ones to fill another.
@@ -172,7 +174,7 @@ These are only tested:
 - That the samples don't depend on the number of workers, or on losing some.
 - That `run` calls your function once for each proposal that it simulates, and reports its answer unchanged.
 - That a part worth about 20 samples at every tolerance keeps its share. The tests draw modes, ridges and broad parts in up to four parameters.
-- What ordinary fits cost.
+- What ordinary fits cost, and that working through pending proposals takes time in proportion to their number.
 - That fixed parameters change nothing else, and that the fit's random numbers aren't yours.
 - That extreme priors, and samples that shrink to a point, cause no panic and no NaN.
 - That every save can be restored and then goes on exactly as the original does, that a save from an earlier version ends its generation as it would have, and that damaged bytes are refused.

@@ -315,6 +315,20 @@ pub fn Fit.pending(self) -> List<Proposal> {
   waiting.sorted_by(proposal => proposal.id)
 }
 
+// Returns the first of `pending()`, in a time that doesn't grow with how many there are.
+pub fn Fit.first_pending(self) -> Proposal? {
+  claim (result is not none) == @is_waiting()
+  claim if result is some(proposal) {
+    @is_waiting_for(proposal.id)
+      and identical(@handed_out.get(proposal.id), some(proposal))
+      and every id in 0..proposal.id { not @is_waiting_for(id) }
+  }
+
+  proof waits_for_first_unjudged(self)
+  if @round.is_full() { return none }
+  @running.get(@round.next_to_judge)?.proposal
+}
+
 // Returns the result once the fit has stopped, and none until then.
 pub fn Fit.outcome(self) -> Outcome? {
   claim (result is not none) == @has_stopped()

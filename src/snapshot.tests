@@ -164,7 +164,7 @@ test "a save from before the cover gets one for the generations that begin later
   fit.loosen(Options { ..fit.options, max_generations: each(3, 4) })  // With 3, it stops between.
   while fit.generations.size < 3 {
     expect not Snapshot.decode(fit.save()).has_cover
-    proposal = (fit.pending().first() else fit.propose()) else panic("it has budget left")
+    proposal = (fit.first_pending() else fit.propose()) else panic("it has budget left")
     fit.report(proposal.id, 0.0)
   }
 

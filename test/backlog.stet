@@ -8,7 +8,7 @@ const backlog = 50_000
 const time_allowed = 2s
 
 const readme: [u8] = embed "../README.md"
-const readme_loop = "while (fit.pending().first() else fit.propose()) is some(proposal) \{"
+const readme_loop = "while (fit.first_pending() else fit.propose()) is some(proposal) \{"
 
 type Way = as_in_readme | by_run | newest_first
 
@@ -21,7 +21,7 @@ fn all_pending() -> Fit {
 
 fn Way.work_through(self, edit fit: Fit, distance_of: fn(Proposal) -> F64) {
   match self {
-    :as_in_readme => while (fit.pending().first() else fit.propose()) is some(proposal) {
+    :as_in_readme => while (fit.first_pending() else fit.propose()) is some(proposal) {
       fit.report(proposal.id, distance_of(proposal))
     }
     :by_run => _ = fit.run(distance_of)

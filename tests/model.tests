@@ -174,6 +174,7 @@ test "a fit agrees with the model after any proposals and reports, good or bad" 
       }
 
       expect fit.pending() == model.pending()
+      expect fit.first_pending() == model.pending().first()
       expect fit.generations.map(without_weights) == model.generations
       expect fit.outcome()?.reason == model.reason()
       if fit.outcome() is some(outcome) {
