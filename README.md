@@ -181,4 +181,4 @@ These are only tested:
 - That `Fit.restore` doesn't panic once it has checked the bytes.
 - That with one proposal at a time, loosening the budget, the limit on generations or the acceptance rate ends as if you'd had those limits from the start.
 
-`stet test` doesn't run the programs in slow/, so build and run each, as in `stet build slow/many_seeds.stet -o tmp/slow && tmp/slow`. many_seeds.stet counts how often parts are lost, and large_save.stet times saving and restoring after a million proposals.
+`stet test` doesn't run the programs in slow/, so build and run each, as in `stet build slow/many_seeds.stet -o tmp/slow && tmp/slow`. many_seeds.stet counts how often parts are lost, and largest_save.stet times saving and restoring after a million proposals. `stet test --scripts` times them after 100,000.
