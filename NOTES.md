@@ -42,7 +42,7 @@ None.
 - About four samples in five come from an even search over one convex region, which holds the last generation with a margin. The rest are steps from its samples. So the gaps between modes, and the inside of a curved ridge, are searched too.
 - Even one outlying sample widens that region, so a generation's cost can jump when a rare part turns up, and fall when it dies out.
 - If `size` is no more than the number of parameters that aren't fixed, every generation is drawn from the priors.
-- A parameter is resolved to about one part in 10^16 of its range, so a range over many orders of magnitude needs the log scale. It's never finer than about 16 digits of its value, or 13 on the log scale.
+- A linear range is never refused for being too wide to resolve, since only I know what precision I need. README.md gives the limit.
 - The search follows a straight ridge cheaply until it's about 100,000 times as long as it's wide. After that, its cost grows as the ridge narrows, as a curved ridge's does from the start.
 - Loosening past the target or the limit on generations begins the next generation at once, even if the budget has run out. Its tolerance is then set, and lowering the target again doesn't change it.
 - With 2,000 samples a generation and a million proposals made, saving and restoring each take a few seconds at most. Restoring takes time in proportion to `size` squared if a later generation is under way.

@@ -93,7 +93,11 @@ On a running or a stopped fit, `loosen` can raise `budget`, lower `target_tolera
 - If the fit had stopped at its target or its limit on generations, and neither still applies, a new generation begins. Proposals that were still out don't become pending again, and their reports are accepted and dropped.
 
 ## Priors and options
-A prior is uniform from `low` to `high`, or uniform in the logarithm if it has `scale: :log`. With `scale: :whole`, its values are the whole numbers in that range, all equally likely:
+A prior is uniform from `low` to `high`, or uniform in the logarithm if it has `scale: :log`.
+
+**Don't use a huge linear range to mean "anything".** A parameter's values come in steps of about one part in 10^16 of its range, and nothing between them is ever tried. A posterior that's only a few steps wide gets an interval that's wrong, and can look certain. From -1e17 to 1e17, the steps are 10 to 20 apart, so an interval that should be -2 to 2 comes out as 0 to 0, with a full effective size and no warning. Choose the range from what's plausible, and keep its width under about 10^12 times the smallest difference that matters to you. If a positive parameter could be of many orders of magnitude, use the log scale. If an interval is only a few steps wide, fit again with a narrower range around it. However narrow the range, a value has only about 16 digits, or 13 on the log scale.
+
+With `scale: :whole`, a prior's values are the whole numbers in that range, all equally likely:
 
 ```stet
 Prior { name: "ill on the first day", low: 1.0, high: 4.0, scale: :whole }

@@ -108,3 +108,13 @@ test "every region that fits the data gets its share of the weight" {
     expect math.sum_of(inside, sample => sample.weight).is_near(share, margin)
   }
 }
+
+test "a linear range 10^12 times as wide as the noise, as README.md allows, gives its interval" {
+  priors = [Prior { name: "x", low: -5e11, high: 5e11 }]
+  generation = posterior(priors, 0.1, size: 500, distance: (values, edit noise) => {
+    (values[0] + noise.normal()).abs()
+  })
+
+  x = generation.estimates(0.95)[0]
+  expect x.low.is_near(-1.96, 0.4) and x.high.is_near(1.96, 0.4)
+}
