@@ -47,17 +47,17 @@ pub fn Sampler.around(positions: [List<F64>], weights: [F64], has_cover: Bool = 
 
   // If parents were picked by weight, a small mode would get few steps as well as having little to
   // land on. So each weight is divided by how densely those steps would cover its parent's place.
+  // That gives the volume that the parent stands for.
   log_crowding = Parents.new(positions, weights, kernel).log_densities(positions)
-  log_rooms = List.filled_by(weights.size, i => weights[i].ln() - log_crowding[i])
-  var parents = Parents.new(positions, shares_of_logs(log_rooms), kernel)
+  log_volumes = List.filled_by(weights.size, i => weights[i].ln() - log_crowding[i])
+  var parents = Parents.new(positions, shares_of_logs(log_volumes), kernel)
 
   // Steps only reach what's near a parent, so they'd lose a part whose samples are far apart. The
-  // cover gives every part samples in proportion to its weight. A try of either kind is kept in
-  // inverse proportion to the volume that it's spread over, which for steps is the sum of the
-  // rooms.
+  // cover gives every part samples in proportion to its weight. Tries that are spread over more
+  // volume are kept less often, so the cover needs that many more of them.
   if has_cover {
     cover = Cover.around(positions)
-    covered_tries = covered_per_step * (cover.log_volume - log_of_sum(log_rooms)).exp()
+    covered_tries = covered_per_step * (cover.log_volume - log_of_sum(log_volumes)).exp()
     parents.step_share = min(1.0 / (1.0 + covered_tries), most_step_share)
     parents.cover = cover
   }

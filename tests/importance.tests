@@ -1,6 +1,5 @@
 // The weights that a user gets, against their formula and against their purpose.
 
-import arrays
 import math { pi, tau }
 import random
 import simfit { Fit, Options, Prior, Sample }
@@ -12,6 +11,8 @@ const priors: List<Prior> = [
 
 type Point = [F64; 2]
 
+fn point_by(coordinate: fn(Int) -> F64) -> Point { [coordinate(0), coordinate(1)] }
+
 // Returns the share of each prior's probability that's below the sample.
 fn shares_of(sample: Sample) -> Point {
   [(sample.values[0] + 2.0) / 8.0, (sample.values[1].log10() + 1.0) / 2.0]
@@ -21,7 +22,7 @@ fn shares_of(sample: Sample) -> Point {
 data Spread { mean: Point, xx: F64, xy: F64, yy: F64 }
 
 fn Spread.of(points: [Point], weights: [F64]) -> Spread {
-  mean = arrays.map([0, 1], i => mean_of(points, weights, at => at[i]))
+  mean = point_by(i => mean_of(points, weights, at => at[i]))
   Spread {
     mean,
     xx: mean_of(points, weights, at => (at[0] - mean[0]).powi(2)),
@@ -71,8 +72,8 @@ fn Cover.of(parents: [Point]) -> Cover {
   sides = [0, 1].map(i => parents.map(at => at[i]).sorted())
   last = parents.size - 1
   Cover {
-    lows: arrays.map([0, 1], i => max(0.0, 2.0 * sides[i][0] - sides[i][last])),
-    highs: arrays.map([0, 1], i => min(1.0, 2.0 * sides[i][last] - sides[i][0])),
+    lows: point_by(i => max(0.0, 2.0 * sides[i][0] - sides[i][last])),
+    highs: point_by(i => min(1.0, 2.0 * sides[i][last] - sides[i][0])),
     spread: Spread.of(parents, weights),
     reach,
   }
