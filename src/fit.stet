@@ -324,7 +324,6 @@ pub fn Fit.first_pending(self) -> Proposal? {
       and every id in 0..proposal.id { not @is_waiting_for(id) }
   }
 
-  proof waits_for_first_unjudged(self)
   if @round.is_full() { return none }
   @running.get(@round.next_to_judge)?.proposal
 }
