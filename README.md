@@ -93,9 +93,9 @@ On a running or a stopped fit, `loosen` can raise `budget`, lower `target_tolera
 - If the fit had stopped at its target or its limit on generations, and neither still applies, a new generation begins. Proposals that were still out don't become pending again, and their reports are accepted and dropped.
 
 ## Priors and options
-A prior is uniform from `low` to `high`, or uniform in the logarithm if it has `scale: :log`.
+A prior is uniform from `low` to `high`, or uniform in the logarithm if it has `scale: :log`. Equal ends fix a parameter, which then has no effect on the search.
 
-**Don't use a huge linear range to mean "anything".** A parameter's values come in steps of about one part in 10^16 of its range, and nothing between them is ever tried. A posterior that's only a few steps wide gets an interval that's wrong, and can look certain. From -1e17 to 1e17, the steps are 10 to 20 apart, so an interval that should be -2 to 2 comes out as 0 to 0, with a full effective size and no warning. Choose the range from what's plausible, and keep its width under about 10^12 times the smallest difference that matters to you. If a positive parameter could be of many orders of magnitude, use the log scale. If an interval is only a few steps wide, fit again with a narrower range around it. However narrow the range, a value has only about 16 digits, or 13 on the log scale.
+**Don't use a huge linear range to mean "anything".** A parameter's values come in steps of about one part in 10^16 of its range, and nothing between them is ever tried. No linear range is refused for being too wide. A posterior that's only a few steps wide gets an interval that's wrong, and can look certain. From -1e17 to 1e17, the steps are 10 to 20 apart, so an interval that should be -2 to 2 comes out as 0 to 0, with a full effective size and no warning. Choose the range from what's plausible, and keep its width under about 10^12 times the smallest difference that matters to you. If a positive parameter could be of many orders of magnitude, use the log scale. If an interval is only a few steps wide, fit again with a narrower range around it. However narrow the range, a value has only about 16 digits, or 13 on the log scale.
 
 With `scale: :whole`, a prior's values are the whole numbers in that range, all equally likely:
 
@@ -105,7 +105,7 @@ Prior { name: "ill on the first day", low: 1.0, high: 4.0, scale: :whole }
 
 - Whole numbers come in `values` as floats, with nothing to round. They may be zero or negative, and scales can be mixed in any order.
 - Their median and the ends of their interval are whole too. Their mean isn't rounded.
-- The range's ends needn't be whole: 0.5 to 3.5 gives 1, 2 and 3. A range with just one whole number fixes the parameter, and a range with none is refused with `:no_whole_number`.
+- The range's ends needn't be whole: 0.5 to 3.5 gives 1, 2 and 3. A range with just one whole number fixes the parameter, and a range with none, such as 2.5 to 2.5, is refused with `:no_whole_number`.
 - Floats are too coarse to make the numbers equally likely in a huge range. So one that holds more than 10^12 is refused with `:too_many_whole_numbers`, and one that holds several and has an end beyond ±2^53 (about 9 × 10^15) with `:whole_numbers_too_large`. A fit that was saved with such a range still restores, and its numbers stay uneven.
 
 | Option | Default | Meaning | Reason for stopping |
@@ -124,7 +124,7 @@ An `Outcome` has the `reason`, the number of `proposals` spent, and the last com
 The samples describe the posterior at that tolerance, which is usually wider than the exact one. Use hundreds of samples or more, and don't trust intervals if `effective_size()` is small. Passing one generator to two fits gives the same fit twice.
 
 ### What can be missed
-Besides perturbing the kept samples, the search spreads evenly over the whole region that holds them. So a part of the posterior is very rarely lost if it's worth about 20 samples, which is 2% of the weight at a `size` of 1,000. It may be a distant mode, a broad tail or one of several models. That's with the default `quantile`.
+About four samples in five come from an even search over one convex region, which holds the last generation with a margin. That takes in the gaps between modes, and the inside of a curved ridge. So a part of the posterior is very rarely lost if it's worth about 20 samples, which is 2% of the weight at a `size` of 1,000. It may be a distant mode, a broad tail or one of several models. That's with the default `quantile`.
 
 **A part has to be that large at every tolerance on the way, and not just at the last.** One that's smaller at any stage can vanish for good, even if it would have ended as the main mode. Say that one whole number in 1,000 fits exactly, and a wide basin elsewhere fits roughly. The exact one has 91% of the final posterior, but it begins as one sample in 1,000, and about one seed in five loses it. Nothing warns you: the effective size stays high, and other seeds may lose the same part. If you suspect such a part:
 - Raise `size` to 20 divided by the least share that the part has on the way.
@@ -139,7 +139,7 @@ The search would rather spend simulations than lose a part. At worst, a generati
 | One mode, no noise, Euclidean distance | About 3 for one parameter, 7 for eight and 12 for fifteen |
 | The same, with the largest difference as the distance | About 60 for eight parameters, and 500 for fifteen |
 | One parameter that matters, among 30 that don't | About 6 |
-| A straight ridge, up to 100,000 times as long as it's wide | About 3 |
+| A straight ridge, up to 100,000 times as long as it's wide | About 3. Past that, it grows as the ridge narrows |
 | A curved ridge, such as x * y = 0.25 | It doubles when the tolerance halves: over 1,000 at 0.0001 |
 | Modes far apart | It doubles when the tolerance halves, for each direction in which they're spread. So it's 8 times as much for modes at the corners of a cube |
 | A broad part around a narrow mode, or heavy tails | As many as drawing from a range that holds all of it, which may be the whole of the priors |
