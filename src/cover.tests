@@ -1,3 +1,5 @@
+import ./snapshot { Snapshot }
+
 fn uniform(count: Size, dimensions: Size, edit rng: Rng) -> List<List<F64>> {
   List.filled_by(count, _ => List.filled_by(dimensions, _ => rng.float()))
 }
@@ -45,4 +47,17 @@ test "most tries hit, even with thirty unconstrained parameters" {
   var rng = random.new(1)
   positions = uniform(300, 31, edit rng).map(at => [0.3 + 0.001 * at[0]] + at[1..])
   expect Cover.around(positions).hits(200).size > 100
+}
+
+const ridge: [u8] = embed "../tests/ridge.fit"
+const unconstrained: [u8] = embed "../tests/unconstrained.fit"
+
+fn cover_of(saved: [u8]) -> Cover {
+  Cover.around(Snapshot.decode(saved).parents else panic("a later generation is under way"))
+}
+
+test "the saves that tests/saving.tests goes on from search one shape each" {
+  expect cover_of(ridge).is_ellipsoid_smaller
+  expect cover_of(unconstrained).ellipsoid is not none
+    and not cover_of(unconstrained).is_ellipsoid_smaller
 }

@@ -1,5 +1,5 @@
-// Ordinary fits have to stay affordable. Each may take twice the proposals that it took when the
-// search was nothing but steps from parents.
+// Ordinary fits have to stay affordable. Each test gives the limit that NOTES.md sets, and then the
+// exact count, which only a deliberate change to the search should alter.
 
 import math
 import random
@@ -27,7 +27,8 @@ test "one parameter with normal noise is affordable" {
     (proposal.values[0] + noise.normal()).abs()
   })
 
-  expect proposals <= 2 * 69_000
+  expect proposals <= 138_000
+  expect proposals == 98_146
 }
 
 test "a straight ridge is affordable" {
@@ -35,7 +36,8 @@ test "a straight ridge is affordable" {
     (proposal.values[0] + proposal.values[1] - 1.0).abs()
   })
 
-  expect proposals <= 2 * 33_000
+  expect proposals <= 66_000
+  expect proposals == 38_599
 }
 
 test "eight parameters are affordable" {
@@ -44,5 +46,6 @@ test "eight parameters are affordable" {
     math.sum_of(proposal.values, value => (value - 0.4).powi(2)).sqrt()
   })
 
-  expect proposals <= 2 * 535_000
+  expect proposals <= 1_070_000
+  expect proposals == 202_408
 }

@@ -210,3 +210,24 @@ test "a generation that an earlier version began ends as it would have, and the 
   expect fit.run(ridge_distance).reason == :generation_limit
   expect crc.crc32(0, "{fit.generations[..3]}") == 630_834_669
 }
+
+// These were saved partway through their third generation, and run to their end. Each has a size of
+// 50, parameters from 0 to 1, and a limit of six generations.
+const ridge: [u8] = embed "ridge.fit"
+const unconstrained: [u8] = embed "unconstrained.fit"
+
+test "a save that searches its ellipsoid goes on exactly as it did" {
+  var fit = Fit.restore(ridge)
+  expect fit.generations.size == 2 and fit.pending().size == 3 and fit.save() == ridge
+
+  expect fit.run(proposal => (proposal.values[0] + proposal.values[1] - 1.0).abs()).proposals == 771
+  expect fit.generations.size == 6 and crc.crc32(0, "{fit.generations}") == 346_081_465
+}
+
+test "a save that searches its box goes on exactly as it did" {
+  var fit = Fit.restore(unconstrained)
+  expect fit.generations.size == 2 and fit.pending().size == 3 and fit.save() == unconstrained
+
+  expect fit.run(proposal => (proposal.values[0] - 0.3).abs()).proposals == 1_199
+  expect fit.generations.size == 6 and crc.crc32(0, "{fit.generations}") == 2_127_312_181
+}
