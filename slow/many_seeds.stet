@@ -2,8 +2,8 @@
 // part is lost and what share it gets.
 
 import math
-import random
-import simfit { Fit, Generation, Options, Prior, Proposal }
+import simfit { Generation, Prior }
+import ../tests/fitting { aiming_at, largest, linear_priors, luck_of, posterior, share_of, whole }
 
 // Returns the last generation for each seed from 1 up.
 fn posteriors(
@@ -12,27 +12,17 @@ fn posteriors(
   seeds: Size,
   distance: fn([F64], F64) -> F64,
 ) -> List<Generation> {
-  options = Options { size: 1000, budget: 100_000_000, target_tolerance }
   List.filled_by(seeds, i => {
-    var fit = Fit.new(priors, options, random.new(i + 1))
-    outcome = fit.run(proposal => distance(proposal.values, luck_of(proposal)))
-    if outcome.reason != :target_reached { panic("stopped early: {outcome.reason}") }
-    outcome.generation else panic("a fit that reached its target has a generation")
+    posterior(priors, aiming_at(target_tolerance), seed: i + 1, distance: proposal => {
+      distance(proposal.values, luck_of(proposal))
+    })
   })
-}
-
-fn luck_of(proposal: Proposal) -> F64 {
-  var noise = random.new(proposal.seed)
-  noise.float()
 }
 
 data Expected { share: F64, margin: F64, most_lost: Int }
 
 fn check(part: Str, generations: [Generation], expected: Expected, is_in_part: fn([F64]) -> Bool) {
-  shares = generations.map(generation => math.sum_of(generation.samples, sample => {
-    if is_in_part(sample.values) { sample.weight } else { 0.0 }
-  }))
-
+  shares = generations.map(generation => share_of(generation, sample => is_in_part(sample.values)))
   lost = shares.count(share => share == 0.0)
   mean = math.sum(shares) / F64(shares.size)
   Console.print("{part}: lost for {lost} of {shares.size} seeds, mean share {mean.to_fixed(4)}")
@@ -40,14 +30,8 @@ fn check(part: Str, generations: [Generation], expected: Expected, is_in_part: f
   if not mean.is_near(expected.share, expected.margin) { panic("that's the wrong share") }
 }
 
-fn largest(values: [F64]) -> F64 { values.map(value => value.abs()).max() else 0.0 }
-
-fn linear(name: Str) -> Prior { Prior { name, low: -1.0, high: 1.0 } }
-
-fn whole(low: F64, high: F64) -> Prior { Prior { name: "n", low, high, scale: :whole } }
-
 fn main() {
-  broad = posteriors(["x", "y", "z"].map(linear), 0.05, 20, (values, luck) => {
+  broad = posteriors(linear_priors(3, -1.0, 1.0), 0.05, 20, (values, luck) => {
     min(largest(values), (10.0 * luck).cbrt())
   })
 
@@ -60,7 +44,8 @@ fn main() {
     panic("too many intervals are narrow")
   }
 
-  models = posteriors([whole(0.0, 1.0), linear("x"), linear("y")], 0.03, 20, (values, luck) => {
+  priors = [whole(0.0, 1.0)] + linear_priors(2, -1.0, 1.0)
+  models = posteriors(priors, 0.03, 20, (values, luck) => {
     if values[0] == 0.0 { largest(values[1..]) } else { (20.0 * luck).sqrt() }
   })
 

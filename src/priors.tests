@@ -1,10 +1,9 @@
 import random
 import ./fit { Fit }
 import ./options { Options }
+import ../tests/fitting { linear, whole }
 
-fn linear(low: F64, high: F64) -> Prior { Prior { name: "x", low, high } }
 fn log(low: F64, high: F64) -> Prior { Prior { name: "x", low, high, scale: :log } }
-fn whole(low: F64, high: F64) -> Prior { Prior { name: "x", low, high, scale: :whole } }
 
 test "a position is spread evenly over a linear range, and by ratios over a log range" {
   values = values_at([linear(-2.0, 6.0), log(0.01, 100.0)], [0.25, 0.75])
@@ -67,7 +66,7 @@ test "the widest range of whole numbers doesn't overflow" {
 
 test "a range with no whole number is refused" {
   (low, high) = each((1.2, 1.8), (2.5, 2.5), (-0.9, -0.1), (5e-324, 5e-324))
-  expect check_priors([whole(low, high)]) fails :no_whole_number("x")
+  expect check_priors([whole(low, high)]) fails :no_whole_number("n")
 }
 
 expect "{PriorError.no_whole_number("n")}" == "the range of n must include a whole number"

@@ -5,6 +5,7 @@ import math
 import random
 import simfit { Fit, Options, Prior, Scale }
 import ./by_hand { start_unlimited }
+import ./fitting { linear_priors }
 
 // Returns the first thing that's wrong with a save, or any generation's weights or estimates.
 fn find_flaw(fit: Fit) -> Text? {
@@ -61,7 +62,7 @@ test "the widest and narrowest priors give sound results" (seed: u64) {
 
 test "a population that shrinks to a point stays sound, even at an end of its range" {
   best = each(0.0, 0.3, 1.0)
-  priors = List.filled_by(each(1, 3), i => Prior { name: "x{i}", low: 0.0, high: 1.0 })
+  priors = linear_priors(each(1, 3), 0.0, 1.0)
   var fit = Fit.new(priors, Options { size: 30, budget: 90_000, quantile: 0.2 }, random.new(1))
   outcome = fit.run(proposal => math.sum_of(proposal.values, value => (value - best).abs()))
   expect outcome.generation is some(last) and last.tolerance < 1e-15
@@ -69,7 +70,7 @@ test "a population that shrinks to a point stays sound, even at an end of its ra
 }
 
 test "many parameters of very different precision give sound results" {
-  priors = List.filled_by(15, i => Prior { name: "x{i}", low: 0.0, high: 1.0 })
+  priors = linear_priors(15, 0.0, 1.0)
   var fit = Fit.new(priors, Options { size: each(15, 16, 40), budget: 3_000 }, random.new(1))
   _ = fit.run(proposal => (proposal.values[0] - proposal.values[1]).abs())
   expect fit.generations.size > 3 and find_flaw(fit) is none

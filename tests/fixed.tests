@@ -2,16 +2,15 @@
 
 import random
 import simfit { Fit, Generation, Options, Prior, Proposal, Sample, Scale }
+import ./fitting { linear, noise_of, posterior }
 
-fn constant(value: F64) -> Prior { Prior { name: "constant", low: value, high: value } }
+fn constant(value: F64) -> Prior { linear(value, value, "constant") }
 
 test "one unknown among 25 constants gets its whole interval" {
   var priors = List.filled(25, constant(1.0))
-  priors.push(Prior { name: "x", low: -10.0, high: 10.0 })
+  priors.push(linear(-10.0, 10.0))
   options = Options { size: 200, budget: 100_000, target_tolerance: 0.001 }
-  var fit = Fit.new(priors, options, random.new(2))
-  outcome = fit.run(proposal => proposal.values[25].abs())
-  generation = outcome.generation else panic("the first generation keeps everything")
+  generation = posterior(priors, options, proposal => proposal.values[25].abs(), seed: 2)
 
   // The posterior is uniform from -0.001 to 0.001.
   x = generation.estimates(0.95)[25]
@@ -28,8 +27,7 @@ fn fit_unknowns(priors: [Prior], size: Int, seed: u64) -> (List<Proposal>, List<
   _ = fit.run(proposal => {
     values = of_unknowns(proposal.values, priors)
     proposals.push(Proposal { ..proposal, values })
-    var noise = random.new(proposal.seed)
-    (values.sum() + noise.normal()).abs()
+    (values.sum() + noise_of(proposal)).abs()
   })
 
   generations = fit.generations.map(generation => Generation {

@@ -1,36 +1,17 @@
 // Whole fits of models whose posteriors are known exactly. Each margin is a few standard errors.
 
-import math
 import random
-import simfit { Fit, Generation, Options, Prior }
+import simfit { Options, Prior }
+import ./fitting { linear, linear_priors, noise_of, posterior, share_of }
 
-fn posterior(
-  priors: [Prior],
-  target_tolerance: F64,
-  distance: fn([F64], edit random.Rng) -> F64,
-  size: Int = 1000,
-) -> Generation {
-  var fit = Fit.new(priors, Options { size, budget: 1_000_000, target_tolerance }, random.new(1))
-  outcome = fit.run(proposal => {
-    var noise = random.new(proposal.seed)
-    distance(proposal.values, edit noise)
-  })
-
-  if outcome.reason != :target_reached { panic("stopped early: {outcome.reason}") }
-  outcome.generation else panic("a fit that reached its target has a generation")
-}
+const usual = Options { size: 1000, budget: 1_000_000 }
 
 test "7 heads in 10 tosses give Beta(8, 4)" {
-  generation = posterior(
-    [Prior { name: "bias", low: 0.0, high: 1.0 }],
-    0.0,
-    (values, edit noise) => {
-      var heads = 0
-      for _ in 0..10 { heads += Int(noise.chance(values[0])) }
-      F64((heads - 7).abs())
-    },
-    size: 4000,
-  )
+  generation = posterior([linear(0.0, 1.0, "bias")], Options { ..usual, size: 4000 }, proposal => {
+    var noise = random.new(proposal.seed), heads = 0
+    for _ in 0..10 { heads += Int(noise.chance(proposal.values[0])) }
+    F64((heads - 7).abs())
+  })
 
   bias = generation.estimates(0.95)[0]
   expect bias.mean.is_near(8.0 / 12.0, 0.015)
@@ -39,9 +20,10 @@ test "7 heads in 10 tosses give Beta(8, 4)" {
 
 test "a count of 3 under a log prior gives Gamma(3, 1)" {
   prior = Prior { name: "rate", low: 0.01, high: 30.0, scale: :log }
-  generation = posterior([prior], 0.0, (values, edit noise) => {
+  generation = posterior([prior], usual, proposal => {
+    var noise = random.new(proposal.seed)
     var count = 0, product = noise.float()
-    while product > (-values[0]).exp() {
+    while product > (-proposal.values[0]).exp() {
       product *= noise.float()
       count += 1
     }
@@ -54,9 +36,9 @@ test "a count of 3 under a log prior gives Gamma(3, 1)" {
 }
 
 test "two separate modes get weight in proportion to their widths" {
-  priors = [Prior { name: "x", low: -3.0, high: 3.0 }]
-  generation = posterior(priors, 0.1, size: 4000, distance: (values, edit _) => {
-    min((values[0] + 2.0).abs(), 9.0 * (values[0] - 2.0).abs())
+  options = Options { ..usual, size: 4000, target_tolerance: 0.1 }
+  generation = posterior([linear(-3.0, 3.0)], options, proposal => {
+    min((proposal.values[0] + 2.0).abs(), 9.0 * (proposal.values[0] - 2.0).abs())
   })
 
   // A tenth of the weight belongs at 2, and the rest at -2. So does a tenth of the samples.
@@ -65,19 +47,21 @@ test "two separate modes get weight in proportion to their widths" {
 }
 
 test "a thin ridge is followed cheaply, and keeps its full length" {
-  priors = ["x", "y"].map(name => Prior { name, low: 0.0, high: 1.0 })
-  generation = posterior(priors, 0.002, (values, edit _) => (values[0] + values[1] - 1.0).abs())
-  expect generation.acceptance_rate() > 0.25
+  options = Options { ..usual, target_tolerance: 0.002 }
+  generation = posterior(linear_priors(2, 0.0, 1.0), options, proposal => {
+    (proposal.values[0] + proposal.values[1] - 1.0).abs()
+  })
 
+  expect generation.acceptance_rate() > 0.25
   for estimate in generation.estimates(0.8) {
     expect estimate.low.is_near(0.1, 0.035) and estimate.high.is_near(0.9, 0.035)
   }
 }
 
 test "a mode with a twentieth of the weight isn't lost" {
-  priors = [Prior { name: "x", low: -10.0, high: 10.0 }]
-  generation = posterior(priors, 0.1, size: 500, distance: (values, edit _) => {
-    min((values[0] + 5.0).abs(), 19.0 * (values[0] - 5.0).abs())
+  options = Options { ..usual, size: 500, target_tolerance: 0.1 }
+  generation = posterior([linear(-10.0, 10.0)], options, proposal => {
+    min((proposal.values[0] + 5.0).abs(), 19.0 * (proposal.values[0] - 5.0).abs())
   })
 
   // A 97% interval can only leave out 1.5% at the top, so it has to reach the mode at 5.
@@ -94,25 +78,29 @@ test "every region that fits the data gets its share of the weight" {
   centers = rng.sample([-8.0, -4.0, 0.0, 4.0, 8.0], shares.size).map(at => at + rng.float())
 
   // The data says nothing about any parameter but the first.
-  priors = List.filled_by(1 + rng.below(3), i => Prior { name: "x{i}", low: -10.0, high: 10.0 })
-  generation = posterior(priors, 0.1, size: 500, distance: (values, edit _) => {
+  priors = linear_priors(1 + rng.below(3), -10.0, 10.0)
+  options = Options { ..usual, size: 500, target_tolerance: 0.1 }
+  generation = posterior(priors, options, proposal => {
     var least = F64.infinity()
-    for i, share in shares { least = min(least, (values[0] - centers[i]).abs() / share) }
+    for i, share in shares {
+      least = min(least, (proposal.values[0] - centers[i]).abs() / share)
+    }
+
     least
   })
 
   // The margin is four standard errors of the effective size that the user is told.
   for i, share in shares {
-    inside = generation.samples.filter(sample => (sample.values[0] - centers[i]).abs() < 1.0)
+    inside = share_of(generation, sample => (sample.values[0] - centers[i]).abs() < 1.0)
     margin = 4.0 * (share * (1.0 - share) / generation.effective_size()).sqrt()
-    expect math.sum_of(inside, sample => sample.weight).is_near(share, margin)
+    expect inside.is_near(share, margin)
   }
 }
 
 test "a linear range 10^12 times as wide as the noise, as README.md allows, gives its interval" {
-  priors = [Prior { name: "x", low: -5e11, high: 5e11 }]
-  generation = posterior(priors, 0.1, size: 500, distance: (values, edit noise) => {
-    (values[0] + noise.normal()).abs()
+  options = Options { ..usual, size: 500, target_tolerance: 0.1 }
+  generation = posterior([linear(-5e11, 5e11)], options, proposal => {
+    (proposal.values[0] + noise_of(proposal)).abs()
   })
 
   x = generation.estimates(0.95)[0]

@@ -1,28 +1,20 @@
 // Fits with a parameter that's a whole number.
 
-import math
 import random
-import simfit { Fit, Generation, Options, Outcome, Prior, PriorError, Proposal }
+import simfit { Fit, Generation, Options, Prior, PriorError, Proposal }
 import ./by_hand { start_unlimited }
+import ./fitting { aiming_at, last_generation, linear, posterior, share_of, whole }
 
 const large = Options { size: 4_000, budget: 100_000 }
 
-fn whole(low: F64, high: F64) -> Prior { Prior { name: "n", low, high, scale: :whole } }
-
-fn last_generation(outcome: Outcome) -> Generation {
-  outcome.generation else panic("the first generation keeps everything")
-}
-
-fn share_of(generation: Generation, value: Int) -> F64 {
-  math.sum_of(generation.samples, sample => {
-    if sample.values[0] == F64(value) { sample.weight } else { 0.0 }
-  })
+fn share_at(generation: Generation, value: Int) -> F64 {
+  share_of(generation, sample => sample.values[0] == F64(value))
 }
 
 test "the ends of a range are as likely as the numbers between them" {
   var fit = Fit.new([whole(1.0, 4.0)], Options { ..large, max_generations: 1 }, random.new(1))
   generation = last_generation(fit.run(_ => 1.0))
-  for value in 1..=4 { expect share_of(generation, value).is_near(0.25, 0.03) }
+  for value in 1..=4 { expect share_at(generation, value).is_near(0.25, 0.03) }
   expect generation.samples.all(sample => [1.0, 2.0, 3.0, 4.0].has(sample.values[0]))
 
   estimate = generation.estimates(0.95)[0]
@@ -37,23 +29,21 @@ test "data that says nothing leaves whole numbers equally likely, on both sides 
   expect outcome.reason == :generation_limit
 
   generation = last_generation(outcome)
-  for value in -2..=2 { expect share_of(generation, value).is_near(0.2, 0.03) }
+  for value in -2..=2 { expect share_at(generation, value).is_near(0.2, 0.03) }
 }
 
 test "3 heads give the posterior of how many coins were tossed" {
   set_time_limit(120s)
-  var fit = Fit.new([whole(3.0, 8.0)], large, random.new(1))
-  outcome = fit.run(proposal => {
+  generation = posterior([whole(3.0, 8.0)], large, proposal => {
     coins = proposal.values[0].to_int() else panic("it's from 3 to 8")
     var noise = random.new(proposal.seed), heads = 0
     for _ in 0..coins { heads += Int(noise.chance(0.5)) }
     F64((heads - 3).abs())
   })
 
-  generation = last_generation(outcome)
-  expect outcome.reason == :target_reached and generation.tolerance == 0.0
+  expect generation.tolerance == 0.0
   for i, share in [0.084, 0.168, 0.209, 0.209, 0.183, 0.147] {
-    expect share_of(generation, 3 + i).is_near(share, 0.03)
+    expect share_at(generation, 3 + i).is_near(share, 0.03)
   }
 
   estimate = generation.estimates(0.95)[0]
@@ -63,7 +53,7 @@ test "3 heads give the posterior of how many coins were tossed" {
 
 fn start_mixed(n: Prior, budget: Int = 100_000) -> Fit {
   options = Options { size: 200, budget, target_tolerance: 0.01 }
-  Fit.new([n, Prior { name: "x", low: 0.0, high: 1.0 }], options, random.new(1))
+  Fit.new([n, linear(0.0, 1.0)], options, random.new(1))
 }
 
 fn mixed_distance(proposal: Proposal) -> F64 {
@@ -79,9 +69,9 @@ test "the search goes on for a linear parameter after a whole number has settled
 
 test "a fixed whole number gives the same generations as any other constant" {
   var fit = start_mixed(each(whole(37.0, 37.0), whole(36.5, 37.5)))
-  var linear = start_mixed(Prior { name: "n", low: 37.0, high: 37.0 })
-  expect fit.run(mixed_distance) == linear.run(mixed_distance)
-  expect fit.generations == linear.generations
+  var constant = start_mixed(linear(37.0, 37.0, "n"))
+  expect fit.run(mixed_distance) == constant.run(mixed_distance)
+  expect fit.generations == constant.generations
 }
 
 test "a range that's reversed or isn't finite is refused by name" {
@@ -121,7 +111,7 @@ test "values are whole and in range, for any range and in any place among other 
   n = whole(min(a, b), max(a, b) + 1.0)
   var priors: List<Prior> = [
     n,
-    Prior { name: "x", low: 0.1, high: 0.9 },
+    linear(0.1, 0.9),
     Prior { name: "rate", low: 0.1, high: 0.9, scale: :log },
   ]
 
@@ -167,7 +157,7 @@ test "the largest ranges, a lone huge number and fractional ends are accepted" {
     whole(-0.5, 1e12 - 0.5),
     whole(1e20, 1e20),
     whole(0.5, 3.5),
-    Prior { name: "x", low: 1.0, high: 6e15 },
+    linear(1.0, 6e15),
   )
 
   expect Fit.new([prior], large, random.new(1)) succeeds
@@ -175,13 +165,10 @@ test "the largest ranges, a lone huge number and fractional ends are accepted" {
 
 test "the top two of 10^12 numbers are equally likely" {
   set_time_limit(120s)
-  options = Options { size: 1000, budget: 100_000_000, target_tolerance: 1.0 }
-  var fit = Fit.new([whole(1.0, 1e12)], options, random.new(1))
-  outcome = fit.run(proposal => 1e12 - proposal.values[0])
-  expect outcome.reason == :target_reached
+  generation = posterior([whole(1.0, 1e12)], aiming_at(1.0), proposal => 1e12 - proposal.values[0])
 
   // The margin is three standard errors.
   for value in [999_999_999_999, 1_000_000_000_000] {
-    expect share_of(last_generation(outcome), value).is_near(0.5, 0.05)
+    expect share_at(generation, value).is_near(0.5, 0.05)
   }
 }
