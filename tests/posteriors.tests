@@ -2,7 +2,7 @@
 
 import random
 import simfit { Options, Prior }
-import ./fitting { linear, linear_priors, noise_of, posterior, share_of }
+import ./fitting { linear, linear_priors, noise_of, posterior }
 
 const usual = Options { size: 1000, budget: 1_000_000 }
 
@@ -35,17 +35,6 @@ test "a count of 3 under a log prior gives Gamma(3, 1)" {
   expect rate.mean.is_near(3.0, 0.2) and rate.median.is_near(2.674, 0.2)
 }
 
-test "two separate modes get weight in proportion to their widths" {
-  options = Options { ..usual, size: 4000, target_tolerance: 0.1 }
-  generation = posterior([linear(-3.0, 3.0)], options, proposal => {
-    min((proposal.values[0] + 2.0).abs(), 9.0 * (proposal.values[0] - 2.0).abs())
-  })
-
-  // A tenth of the weight belongs at 2, and the rest at -2. So does a tenth of the samples.
-  expect generation.estimates()[0].mean.is_near(-1.6, 0.07)
-  expect 335 < generation.samples.count(sample => sample.values[0] > 0.0) < 465
-}
-
 test "a thin ridge is followed cheaply, and keeps its full length" {
   options = Options { ..usual, target_tolerance: 0.002 }
   generation = posterior(linear_priors(2, 0.0, 1.0), options, proposal => {
@@ -55,45 +44,6 @@ test "a thin ridge is followed cheaply, and keeps its full length" {
   expect generation.acceptance_rate() > 0.25
   for estimate in generation.estimates(0.8) {
     expect estimate.low.is_near(0.1, 0.035) and estimate.high.is_near(0.9, 0.035)
-  }
-}
-
-test "a mode with a twentieth of the weight isn't lost" {
-  options = Options { ..usual, size: 500, target_tolerance: 0.1 }
-  generation = posterior([linear(-10.0, 10.0)], options, proposal => {
-    min((proposal.values[0] + 5.0).abs(), 19.0 * (proposal.values[0] - 5.0).abs())
-  })
-
-  // A 97% interval can only leave out 1.5% at the top, so it has to reach the mode at 5.
-  estimate = generation.estimates(0.97)[0]
-  expect estimate.low.is_near(-5.1, 0.01) and estimate.high.is_near(5.0, 0.006)
-}
-
-test "every region that fits the data gets its share of the weight" {
-  var rng = random.new(each(0..12))
-
-  // One region is large and the others are small. They lie in any order, 3 or more apart.
-  var shares = List.filled_by(1 + rng.below(2), _ => 0.05 + 0.03 * rng.float())
-  shares.push(1.0 - shares.sum())
-  centers = rng.sample([-8.0, -4.0, 0.0, 4.0, 8.0], shares.size).map(at => at + rng.float())
-
-  // The data says nothing about any parameter but the first.
-  priors = linear_priors(1 + rng.below(3), -10.0, 10.0)
-  options = Options { ..usual, size: 500, target_tolerance: 0.1 }
-  generation = posterior(priors, options, proposal => {
-    var least = F64.infinity()
-    for i, share in shares {
-      least = min(least, (proposal.values[0] - centers[i]).abs() / share)
-    }
-
-    least
-  })
-
-  // The margin is four standard errors of the effective size that the user is told.
-  for i, share in shares {
-    inside = share_of(generation, sample => (sample.values[0] - centers[i]).abs() < 1.0)
-    margin = 4.0 * (share * (1.0 - share) / generation.effective_size()).sqrt()
-    expect inside.is_near(share, margin)
   }
 }
 

@@ -1,53 +1,81 @@
-// Posteriors with a part that's worth about 20 samples, which the search mustn't lose. The first
-// two are smaller than the fits in slow/many_seeds.stet, but have as many samples at stake.
+// Posteriors with a small or a broad part, which the search mustn't lose. Each margin is three or
+// four standard errors.
 
 import random
-import simfit { Proposal }
-import ./fitting { aiming_at, largest, linear_priors, luck_of, posterior, share_of, whole }
+import simfit { Options, Proposal }
+import ./fitting { aiming_at, largest, linear, linear_priors, luck_of, posterior, share_of }
+import ./part_models { PartModel }
 
-// Each margin below is about three standard errors.
+// The next two fits are smaller than those in slow/many_seeds.stet, but still have about 20 samples
+// at stake.
 
 test "a broad part around a narrow mode keeps its share, and widens the intervals" {
-  priors = linear_priors(3, -1.0, 1.0)
-  generation = posterior(
-    priors,
-    aiming_at(0.12, size: 250),
-    seed: each(1, 2),
-    distance: proposal => {
-      min(largest(proposal.values), (10.0 * luck_of(proposal)).cbrt())
-    },
-  )
-
-  expect share_of(generation, sample => largest(sample.values) > 0.12).is_near(0.091, 0.06)
+  model = PartModel.broad_part
+  generation = model.fit(aiming_at(0.12, size: 250), seed: each(1, 2))
+  expect model.share_in(generation).is_near(model.share, 0.06)
   expect generation.estimates(0.95).all(estimate => estimate.high - estimate.low > 0.24)
 }
 
 test "a model that only fits by luck isn't ruled out" {
-  priors = [whole(0.0, 1.0)] + linear_priors(2, -1.0, 1.0)
-  generation = posterior(
-    priors,
-    aiming_at(0.08, size: 450),
-    seed: each(1, 2),
-    distance: proposal => {
-      if proposal.values[0] == 0.0 {
-        largest(proposal.values[1..])
-      } else {
-        (20.0 * luck_of(proposal)).sqrt()
-      }
-    },
-  )
-
-  expect share_of(generation, sample => sample.values[0] == 1.0).is_near(0.048, 0.033)
+  model = PartModel.lucky_model
+  generation = model.fit(aiming_at(0.08, size: 450), seed: each(1, 2))
+  expect model.share_in(generation).is_near(model.share, 0.033)
 }
 
 test "a distant whole number with 2% of the weight keeps it" {
-  priors = [whole(1.0, 100.0)]
-  generation = posterior(priors, aiming_at(1.0), seed: 9, distance: proposal => {
-    n = proposal.values[0]
-    if n == 90.0 { 49.0 * luck_of(proposal) } else { (n - 20.0).abs() + luck_of(proposal) }
+  model = PartModel.distant_number
+  generation = model.fit(aiming_at(1.0), seed: 9)
+  expect model.share_in(generation).is_near(model.share, 0.014)
+}
+
+test "two separate modes get weight in proportion to their widths" {
+  options = Options { size: 4000, budget: 1_000_000, target_tolerance: 0.1 }
+  generation = posterior([linear(-3.0, 3.0)], options, proposal => {
+    min((proposal.values[0] + 2.0).abs(), 9.0 * (proposal.values[0] - 2.0).abs())
   })
 
-  expect share_of(generation, sample => sample.values[0] == 90.0).is_near(0.02, 0.014)
+  // A tenth of the weight belongs at 2, and the rest at -2. So does a tenth of the samples.
+  expect generation.estimates()[0].mean.is_near(-1.6, 0.07)
+  expect 335 < generation.samples.count(sample => sample.values[0] > 0.0) < 465
+}
+
+test "a mode with a twentieth of the weight isn't lost" {
+  options = Options { size: 500, budget: 1_000_000, target_tolerance: 0.1 }
+  generation = posterior([linear(-10.0, 10.0)], options, proposal => {
+    min((proposal.values[0] + 5.0).abs(), 19.0 * (proposal.values[0] - 5.0).abs())
+  })
+
+  // A 97% interval can only leave out 1.5% at the top, so it has to reach the mode at 5.
+  estimate = generation.estimates(0.97)[0]
+  expect estimate.low.is_near(-5.1, 0.01) and estimate.high.is_near(5.0, 0.006)
+}
+
+test "every region that fits the data gets its share of the weight" {
+  var rng = random.new(each(0..12))
+
+  // One region is large and the others are small. They lie in any order, 3 or more apart.
+  var shares = List.filled_by(1 + rng.below(2), _ => 0.05 + 0.03 * rng.float())
+  shares.push(1.0 - shares.sum())
+  centers = rng.sample([-8.0, -4.0, 0.0, 4.0, 8.0], shares.size).map(at => at + rng.float())
+
+  // The data says nothing about any parameter but the first.
+  priors = linear_priors(1 + rng.below(3), -10.0, 10.0)
+  options = Options { size: 500, budget: 1_000_000, target_tolerance: 0.1 }
+  generation = posterior(priors, options, proposal => {
+    var least = F64.infinity()
+    for i, share in shares {
+      least = min(least, (proposal.values[0] - centers[i]).abs() / share)
+    }
+
+    least
+  })
+
+  // The margin is four standard errors of the effective size that the user is told.
+  for i, share in shares {
+    inside = share_of(generation, sample => (sample.values[0] - centers[i]).abs() < 1.0)
+    margin = 4.0 * (share * (1.0 - share) / generation.effective_size()).sqrt()
+    expect inside.is_near(share, margin)
+  }
 }
 
 // A region that fits the data. It narrows toward its center along `axes` as the tolerance falls,
