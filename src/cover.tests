@@ -1,8 +1,5 @@
 import ./snapshot { Snapshot }
-
-fn uniform(count: Size, dimensions: Size, edit rng: Rng) -> List<List<F64>> {
-  List.filled_by(count, _ => List.filled_by(dimensions, _ => rng.float()))
-}
+import ../tests/draws { cloud }
 
 fn Cover.hits(self, tries: Size) -> List<List<F64>> {
   var rng = random.new(2)
@@ -15,9 +12,9 @@ test "tries land as densely as it says, whichever shape they come from" {
   var rng = random.new(1)
   cover = Cover.around(
     if is_ridge {
-      uniform(200, 2, edit rng).map(at => [at[0], 0.9 * at[0] + 0.1 * at[1]])
+      cloud(200, 2, edit rng).map(at => [at[0], 0.9 * at[0] + 0.1 * at[1]])
     } else {
-      uniform(200, 4, edit rng).map(at => [0.1 * at[0], at[1], at[2], at[3]])
+      cloud(200, 4, edit rng).map(at => [0.1 * at[0], at[1], at[2], at[3]])
     }
   )
 
@@ -25,7 +22,7 @@ test "tries land as densely as it says, whichever shape they come from" {
 
   // Each margin is over four standard errors.
   hits = cover.hits(40_000)
-  everywhere = uniform(40_000, cover.spans.size, edit rng)
+  everywhere = cloud(40_000, cover.spans.size, edit rng)
   for cut in [0.05, 0.15, 0.5, 1.0] {
     expected = math.sum_of(everywhere.filter(at => at[0] < cut), at => cover.log_density(at).exp())
     expect F64(hits.count(at => at[0] < cut)).is_near(expected, 12.0 * expected.sqrt())
@@ -35,7 +32,7 @@ test "tries land as densely as it says, whichever shape they come from" {
 test "it holds all of its positions, and never leaves the cube" (seed: u64) {
   var rng = random.new(seed)
   (corner, width) = (rng.float().round(), 0.1.powi(rng.below(20)))
-  positions = uniform(1 + rng.below(12), rng.below(4), edit rng)
+  positions = cloud(1 + rng.below(12), rng.below(4), edit rng)
     .map(at => { at.map(x => (corner - width * x).abs()) })
 
   cover = Cover.around(positions)
@@ -45,7 +42,7 @@ test "it holds all of its positions, and never leaves the cube" (seed: u64) {
 
 test "most tries hit, even with thirty unconstrained parameters" {
   var rng = random.new(1)
-  positions = uniform(300, 31, edit rng).map(at => [0.3 + 0.001 * at[0]] + at[1..])
+  positions = cloud(300, 31, edit rng).map(at => [0.3 + 0.001 * at[0]] + at[1..])
   expect Cover.around(positions).hits(200).size > 100
 }
 

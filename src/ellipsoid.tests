@@ -1,17 +1,14 @@
+import ../tests/draws { cloud }
+
 fn around(positions: [List<F64>]) -> Ellipsoid {
   Ellipsoid.around(positions) else panic("the positions are spread in every direction")
-}
-
-// Returns positions in a cube of this width, whose lowest corner is `corner` on every axis.
-fn cloud(count: Size, dimensions: Size, corner: F64, width: F64, edit rng: Rng) -> List<List<F64>> {
-  List.filled_by(count, _ => List.filled_by(dimensions, _ => corner + width * rng.float()))
 }
 
 test "it holds all of its population" (seed: u64) {
   var rng = random.new(seed)
   dimensions = 1 + rng.below(5)
-  positions = cloud(10, dimensions, 0.5, 0.001, edit rng)
-    + cloud(rng.below(10), dimensions, 0.0, 1.0, edit rng)
+  positions = cloud(10, dimensions, edit rng, corner: 0.5, width: 0.001)
+    + cloud(rng.below(10), dimensions, edit rng)
 
   ellipsoid = around(positions)
   expect positions.all(position => ellipsoid.has(position))
@@ -22,10 +19,10 @@ test "it holds nearly all of a part that only ten members show, in any number of
   var rng = random.new(1), held = 0
   for _ in 0..50 {
     ellipsoid = around(
-      cloud(100, dimensions, 0.5, 0.001, edit rng) + cloud(10, dimensions, 0.0, 1.0, edit rng)
+      cloud(100, dimensions, edit rng, corner: 0.5, width: 0.001) + cloud(10, dimensions, edit rng)
     )
 
-    held += cloud(20, dimensions, 0.0, 1.0, edit rng).count(position => ellipsoid.has(position))
+    held += cloud(20, dimensions, edit rng).count(position => ellipsoid.has(position))
   }
 
   expect held > 950
@@ -33,8 +30,8 @@ test "it holds nearly all of a part that only ten members show, in any number of
 
 test "a small, distant mode stretches it in that direction alone" {
   var rng = random.new(1)
-  main = cloud(980, 6, 0.1, 0.001, edit rng)
-  both = main + cloud(20, 6, 0.9, 0.001, edit rng)
+  main = cloud(980, 6, edit rng, corner: 0.1, width: 0.001)
+  both = main + cloud(20, 6, edit rng, corner: 0.9, width: 0.001)
 
   // The modes are 2,000 widths apart.
   expect (around(both).log_volume() - around(main).log_volume()).exp() < 10_000.0
@@ -43,9 +40,10 @@ test "a small, distant mode stretches it in that direction alone" {
 test "its volume is the share of the cube that it holds, and its draws fill it evenly" {
   dimensions = each(1..=3)
   var rng = random.new(1)
-  slanted = cloud(100, dimensions, 0.35, 0.3, edit rng).map(at => at.map(x => (x + at[0]) / 2.0))
+  slanted = cloud(100, dimensions, edit rng, corner: 0.35, width: 0.3)
+    .map(at => at.map(x => (x + at[0]) / 2.0))
   ellipsoid = around(slanted)
-  inside = cloud(100_000, dimensions, 0.0, 1.0, edit rng).filter(at => ellipsoid.has(at))
+  inside = cloud(100_000, dimensions, edit rng).filter(at => ellipsoid.has(at))
   draws = List.filled_by(inside.size, _ => ellipsoid.draw(edit rng))
   expect draws.all(at => ellipsoid.has(at))
 

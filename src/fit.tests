@@ -1,20 +1,9 @@
+import ../tests/by_hand { answer, kept_ids, next_proposal, start }
+
 const two_priors: List<Prior> = [
   Prior { name: "x", low: -1.0, high: 1.0 },
   Prior { name: "y", low: 0.1, high: 10.0, scale: :log },
 ]
-
-fn start(options: Options) -> Fit { Fit.new(two_priors, options, random.new(1)) }
-
-fn Fit.next_id(edit self) -> Int { (@propose() else panic("there should be a proposal")).id }
-
-// Takes a proposal for each distance, and reports it at once.
-fn Fit.answer(edit self, distances: [F64]) {
-  for distance in distances { @report(@next_id(), distance) }
-}
-
-fn Fit.kept_ids(self) -> List<List<Int>> {
-  @generations.map(generation => generation.samples.map(sample => sample.id))
-}
 
 test "bad priors and options are refused" {
   expect Fit.new([], Options { size: 1, budget: 1 }, random.new(1)) fails PriorError.no_priors
@@ -24,17 +13,17 @@ test "bad priors and options are refused" {
 test "the largest size and budget start a fit like any other" {
   most = Int.max_value()
   var fit = start(Options { size: most, budget: most, max_generations: most })
-  fit.answer([2.0, 1.0])
-  expect fit.outcome() is none and fit.next_id() == 2
+  answer(edit fit, [2.0, 1.0])
+  expect fit.outcome() is none and next_proposal(edit fit).id == 2
 }
 
 test "the tolerance shrinks until a generation finishes at the target" {
   var fit = start(Options { size: 2, budget: each(8, 100), target_tolerance: 1.0 })
-  fit.answer([8.0, 4.0, 5.0, 4.0, 0.5, 1.5, 1.0])
+  answer(edit fit, [8.0, 4.0, 5.0, 4.0, 0.5, 1.5, 1.0])
   expect fit.outcome() is none
 
-  fit.answer([0.0])
-  expect fit.kept_ids() == [[0, 1], [3, 4], [6, 7]]
+  answer(edit fit, [0.0])
+  expect kept_ids(fit) == [[0, 1], [3, 4], [6, 7]]
   expect fit.generations.map(generation => generation.tolerance) == [F64.infinity(), 4.0, 1.0]
   expect fit.generations.map(generation => generation.proposals) == [2, 3, 3]
   expect fit.propose() is none
@@ -44,22 +33,22 @@ test "the tolerance shrinks until a generation finishes at the target" {
 
 test "an exhausted budget returns the last complete generation" {
   var fit = start(Options { size: 2, budget: 6 })
-  fit.answer([8.0, 4.0, 3.0, 2.0, 0.0, 9.0])
-  expect fit.propose() is none and fit.kept_ids() == [[0, 1], [2, 3]]
+  answer(edit fit, [8.0, 4.0, 3.0, 2.0, 0.0, 9.0])
+  expect fit.propose() is none and kept_ids(fit) == [[0, 1], [2, 3]]
   expect fit.outcome()
     == Outcome { reason: :budget_exhausted, generation: fit.generations[1], proposals: 6 }
 }
 
 test "there's no generation if the first never fills" {
   var fit = start(Options { size: 2, budget: 3, initial_tolerance: 1.0 })
-  fit.answer([1.0, 2.0, F64.infinity()])
+  answer(edit fit, [1.0, 2.0, F64.infinity()])
   expect fit.outcome() == Outcome { reason: :budget_exhausted, generation: none, proposals: 3 }
 }
 
 test "the budget's last proposal can still finish a generation" {
   var fit = start(Options { size: 2, budget: 2 })
-  fit.answer([1.0])
-  last = fit.next_id()
+  answer(edit fit, [1.0])
+  last = next_proposal(edit fit).id
   expect fit.propose() is none and fit.outcome() is none
 
   fit.report(last, 2.0)
@@ -69,41 +58,41 @@ test "the budget's last proposal can still finish a generation" {
 
 test "it stops at the limit on generations" {
   var fit = start(Options { size: 1, budget: 100, max_generations: 2 })
-  fit.answer([3.0, 2.0])
+  answer(edit fit, [3.0, 2.0])
   expect fit.propose() is none and fit.outcome()?.reason == :generation_limit
 }
 
 test "a generation may just meet the least acceptance rate, but not fall below it" {
   var fit = start(Options { size: 1, budget: 100, min_acceptance_rate: 0.25 })
-  fit.answer([3.0, 9.0, 9.0, 9.0, 2.0, 9.0, 9.0, 9.0, 9.0])
-  expect fit.propose() is none and fit.kept_ids() == [[0], [4]]
+  answer(edit fit, [3.0, 9.0, 9.0, 9.0, 2.0, 9.0, 9.0, 9.0, 9.0])
+  expect fit.propose() is none and kept_ids(fit) == [[0], [4]]
   expect fit.outcome()?.reason == :acceptance_too_low
 }
 
 test "no budget is spent while a straggler holds up a generation that's sure to fill" {
   var fit = start(Options { size: 2, budget: 100 })
-  straggler = fit.next_id()
-  fit.answer([1.0, 2.0])
+  straggler = next_proposal(edit fit).id
+  answer(edit fit, [1.0, 2.0])
   expect fit.propose() is none and fit.outcome() is none
   expect fit.pending().map(proposal => proposal.id) == [straggler]
 
   fit.report(straggler, 7.0)
-  expect fit.kept_ids() == [[0, 1]] and fit.next_id() == 3
+  expect kept_ids(fit) == [[0, 1]] and next_proposal(edit fit).id == 3
 }
 
 test "a report that comes after its generation has filled is dropped" {
   var fit = start(Options { size: 1, budget: 100, max_generations: each(1, 2) })
-  (first, surplus) = (fit.next_id(), fit.next_id())
+  (first, surplus) = (next_proposal(edit fit).id, next_proposal(edit fit).id)
   fit.report(first, 5.0)
   expect fit.pending().is_empty()
 
   fit.report(surplus, 0.0)
-  expect fit.kept_ids() == [[first]]
+  expect kept_ids(fit) == [[first]]
 }
 
 test "a bad report is refused, and can be put right" {
   var fit = start(Options { size: 1, budget: 100 })
-  id = fit.next_id()
+  id = next_proposal(edit fit).id
   expect fit.report(-1, 1.0) fails :unknown_proposal(-1)
   expect fit.report(1, 1.0) fails :unknown_proposal(1)
   expect fit.report(id, each(-1.0, F64.nan(), -F64.infinity())) fails :invalid_distance(0)
@@ -135,7 +124,7 @@ data Crashed {}
 
 test "a run carries on from where its simulator failed" {
   options = Options { size: 5, budget: 60 }
-  var steady = start(options), interrupted = start(options)
+  var steady = start(options, two_priors), interrupted = start(options, two_priors)
   expect interrupted.run(proposal => {
     if proposal.id == 17 { fail Crashed {} }
     proposal.values[1]
@@ -148,7 +137,7 @@ test "a run carries on from where its simulator failed" {
 test "a run refuses a bad distance, and carries on from that proposal" {
   options = Options { size: 5, budget: 60 }
   bad = each(-1.0, F64.nan())
-  var steady = start(options), interrupted = start(options)
+  var steady = start(options, two_priors), interrupted = start(options, two_priors)
   expect interrupted.run(proposal => if proposal.id == 17 {
     bad
   } else {

@@ -5,9 +5,10 @@ import simfit { Fit, Options, Prior, Proposal }
 import ../src/snapshot { Snapshot }
 
 pub const usual = Options { size: 2, budget: 10 }
+const one_prior: List<Prior> = [Prior { name: "x", low: 0.0, high: 1.0 }]
 
-pub fn start(options: Options) -> Fit {
-  Fit.new([Prior { name: "x", low: 0.0, high: 1.0 }], options, random.new(1))
+pub fn start(options: Options, priors: [Prior] = one_prior) -> Fit {
+  Fit.new(priors, options, random.new(1))
 }
 
 // Starts a fit whose whole-number ranges may be too large for a new one, by restoring it as an
@@ -38,3 +39,5 @@ pub fn restored(fit: Fit) -> Fit { Fit.restore(fit.save()) }
 pub fn kept(fit: Fit) -> List<(F64, List<Int>)> {
   fit.generations.map(done => (done.tolerance, done.samples.map(sample => sample.id)))
 }
+
+pub fn kept_ids(fit: Fit) -> List<List<Int>> { kept(fit).map(((_, ids)) => ids) }

@@ -5,6 +5,7 @@ import math
 import random
 import simfit { Fit, Options, Prior, Scale }
 import ./by_hand { start_unlimited }
+import ./draws { one_of }
 import ./fitting { linear_priors }
 
 // Returns the first thing that's wrong with a save, or any generation's weights or estimates.
@@ -51,7 +52,7 @@ const ranges: List<(F64, F64, Scale)> = [
 test "the widest and narrowest priors give sound results" (seed: u64) {
   var rng = random.new(seed)
   priors = List.filled_by(1 + rng.below(3), i => {
-    (low, high, scale) = ranges[rng.below(ranges.size)]
+    (low, high, scale) = one_of(ranges, edit rng)
     Prior { name: "x{i}", low, high, scale }
   })
 

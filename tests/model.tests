@@ -3,6 +3,7 @@
 
 import random
 import simfit { Fit, Generation, Options, Prior, Proposal, ReportError, StopReason }
+import ./draws { one_of }
 
 // A generation without its weights, which the model doesn't predict.
 data Kept { tolerance: F64, first_id: Int, proposals: Int, samples: List<(Int, List<F64>, F64)> }
@@ -138,8 +139,6 @@ fn random_distance(edit rng: random.Rng) -> F64 {
   if rng.chance(0.8) { return F64(rng.below(5)) }
   one_of([F64.infinity(), F64.max_value(), 5e-324, -0.0, -1.0, F64.nan()], edit rng)
 }
-
-fn one_of(choices: [F64], edit rng: random.Rng) -> F64 { choices[rng.below(choices.size)] }
 
 test "a fit agrees with the model after any proposals and reports, good or bad" (seed: u64) {
   var rng = random.new(seed)

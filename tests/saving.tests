@@ -4,6 +4,7 @@ import crc
 import random
 import simfit { Fit, Options, Outcome, Prior, Proposal, RestoreError }
 import ./by_hand { answer, kept, next_proposal, restored, start, usual }
+import ./draws { one_of }
 
 test "a restored fit uses the simulations that were sunk in its unfinished generation" {
   var original = start(Options { ..usual, budget: 5 })
@@ -79,8 +80,6 @@ const some_priors: List<Prior> = [
   Prior { name: "narrow", low: -5e-324, high: 5e-324 },
   Prior { name: "count", low: -1.5, high: 3.0, scale: :whole },
 ]
-
-fn one_of<T: Copy>(choices: [T], edit rng: random.Rng) -> T { choices[rng.below(choices.size)] }
 
 // Makes one random call, which may be refused. Returns its answer and all that a user can then see.
 fn take_step(edit fit: Fit, seed: u64) -> Text {
