@@ -3,6 +3,7 @@
 import math { pi, tau }
 import random
 import simfit { Fit, Options, Prior, Sample }
+import ./fitting { linear, share_of }
 
 const priors: List<Prior> = [
   Prior { name: "x", low: -2.0, high: 6.0 },
@@ -129,7 +130,28 @@ test "each sample is weighed at its own values, against the generation before it
   }
 }
 
-test "data that says nothing gives back the priors, though steps avoid their ends" {
+test "the weights make up for a search that seldom reaches part of the posterior" {
+  set_time_limit(120s)
+  options = Options { size: 10_000, budget: 1_000_000, max_generations: 2 }
+  var fit = Fit.new([linear(0.0, 1.0)], options, random.new(1))
+
+  // The second generation fits over twice the width of the first, which its search is built around.
+  while fit.propose() is some(proposal) {
+    (reach, distance) = if fit.generations.is_empty() { (0.1, 1.0) } else { (0.2, 0.0) }
+    is_close = (proposal.values[0] - 0.5).abs() <= reach
+    fit.report(proposal.id, if is_close { distance } else { F64.infinity() })
+  }
+
+  // The posterior is uniform from 0.3 to 0.7, so a quarter of it is in the outskirts.
+  generation = fit.generations[1]
+  expect generation.samples.count(is_in_outskirts) < 400
+  expect share_of(generation, is_in_outskirts).is_near(0.25, 0.06)
+}
+
+fn is_in_outskirts(sample: Sample) -> Bool { (sample.values[0] - 0.5).abs() > 0.15 }
+
+// The search is nearly even here, so equal weights would pass this too.
+test "data that says nothing gives back the priors, right up to their ends" {
   options = Options { size: 200, budget: 100_000, max_generations: 3 }
   var samples = List<Sample>(), seeds = random.new(1)
   for _ in 0..50 {

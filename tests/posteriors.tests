@@ -1,4 +1,6 @@
 // Whole fits of models whose posteriors are known exactly. Each margin is a few standard errors.
+// The search is nearly even in these, so they say little about the weights, which
+// tests/importance.tests checks.
 
 import random
 import simfit { Options, Prior }
