@@ -1,4 +1,5 @@
-import ../tests/by_hand { answer, kept_ids, next_proposal, start }
+import ../tests/by_hand { answer, kept_ids, next_proposal, start, usual }
+import ../tests/fitting { linear, whole }
 
 const two_priors: List<Prior> = [
   Prior { name: "x", low: -1.0, high: 1.0 },
@@ -8,6 +9,15 @@ const two_priors: List<Prior> = [
 test "bad priors and options are refused" {
   expect Fit.new([], Options { size: 1, budget: 1 }, random.new(1)) fails PriorError.no_priors
   expect start(Options { size: 0, budget: 1 }) fails OptionError.size
+}
+
+test "a bad prior is refused first, then too many whole numbers, and then a bad option" {
+  options = Options { ..usual, size: 0 }
+  (many, reversed) = (whole(0.0, 1e12, "a"), linear(2.0, 1.0, "b"))
+  (a, b) = (linear(0.0, 1.0, "a"), linear(0.0, 1.0, "b"))
+  expect start(options, [many, reversed]) fails PriorError(:reversed("b"))
+  expect start(options, [many, b]) fails PriorError(:too_many_whole_numbers("a"))
+  expect start(options, [a, b]) fails OptionError.size
 }
 
 test "the largest size and budget start a fit like any other" {
@@ -101,6 +111,21 @@ test "a bad report is refused, and can be put right" {
   expect fit.report(id, 0.0) fails :already_reported(0)
   expect fit.generations.map(generation => generation.samples[0].distance) == [1.0]
 }
+
+test "a report is refused for an unknown id first, then a bad distance, and then a repeat" {
+  var fit = start(usual)
+  expect next_proposal(edit fit).id == 0
+  expect fit.report(5, F64.nan()) fails :unknown_proposal(5)
+  expect fit.report(0, 1.0) succeeds
+  expect fit.report(0, -1.0) fails :invalid_distance(0)
+  expect fit.report(0, 1.0) fails :already_reported(0)
+}
+
+expect "{ReportError.unknown_proposal(5)}" == "proposal 5 was never handed out"
+expect "{ReportError.already_reported(0)}" == "proposal 0 has already been reported"
+
+expect "{ReportError.invalid_distance(0)}"
+  == "the distance of proposal 0 must be at least 0, or infinity if its simulation failed"
 
 test "no proposal repeats another's seed or values, even with another generator" {
   // With so few samples, every generation is drawn from the priors.

@@ -6,7 +6,9 @@ import simfit { Fit, Generation, Options, Outcome, Prior, Proposal, Sample }
 
 pub fn linear(low: F64, high: F64, name: Str = "x") -> Prior { Prior { name, low, high } }
 
-pub fn whole(low: F64, high: F64) -> Prior { Prior { name: "n", low, high, scale: :whole } }
+pub fn whole(low: F64, high: F64, name: Str = "n") -> Prior {
+  Prior { name, low, high, scale: :whole }
+}
 
 // Returns this many linear priors with the same range, named x0, x1 and so on.
 pub fn linear_priors(count: Size, low: F64, high: F64) -> List<Prior> {

@@ -2,7 +2,7 @@
 
 import random
 import simfit { Fit, Generation, Options, Prior, Proposal, Sample, Scale }
-import ./fitting { linear, noise_of, posterior }
+import ./fitting { linear, linear_priors, noise_of, posterior }
 
 fn constant(value: F64) -> Prior { linear(value, value, "constant") }
 
@@ -16,6 +16,25 @@ test "one unknown among 25 constants gets its whole interval" {
   x = generation.estimates(0.95)[25]
   expect x.low.is_near(-0.00095, 0.0001) and x.high.is_near(0.00095, 0.0001)
   expect generation.effective_size() > 190.0
+}
+
+fn three_unknowns_and_a_constant(size: Int) -> List<Generation> {
+  priors = linear_priors(3, 0.0, 1.0) + [constant(2.0)]
+  var fit = Fit.new(priors, Options { size, budget: 100_000, max_generations: 4 }, random.new(1))
+  _ = fit.run(proposal => proposal.values[0])
+  fit.generations
+}
+
+fn weights_of(generation: Generation) -> List<F64> {
+  generation.samples.map(sample => sample.weight)
+}
+
+test "every generation is drawn from the priors, unless there are more samples than unknowns" {
+  weights = three_unknowns_and_a_constant(size: 3).flat_map(weights_of)
+  expect weights == List.filled(4 * 3, 1.0 / 3.0)
+
+  last = weights_of(three_unknowns_and_a_constant(size: 4)[3])
+  expect last.any(weight => weight != last[0])
 }
 
 type Few = Int where 0 <= it <= 3

@@ -3,7 +3,7 @@
 
 import random
 import simfit { Options, Proposal }
-import ./fitting { aiming_at, largest, linear, linear_priors, luck_of, posterior, share_of }
+import ./fitting { aiming_at, largest, linear, linear_priors, luck_of, posterior, share_of, whole }
 import ./part_models { PartModel }
 
 // The next two fits are smaller than those in slow/many_seeds.stet, but still have about 20 samples
@@ -76,6 +76,17 @@ test "every region that fits the data gets its share of the weight" {
     margin = 4.0 * (share * (1.0 - share) / generation.effective_size()).sqrt()
     expect inside.is_near(share, margin)
   }
+}
+
+test "a part that begins too rare is kept by starting at the target, as README.md advises" {
+  options = Options { size: 500, budget: 10_000_000, initial_tolerance: 0.1, target_tolerance: 0.1 }
+  generation = posterior([whole(1.0, 1000.0)], options, proposal => {
+    n = proposal.values[0]
+    if n == 900.0 { 0.0 } else { (n - 200.0).abs() + luck_of(proposal) }
+  })
+
+  expect generation.first_id == 0  // It's the only one.
+  expect share_of(generation, sample => sample.values[0] == 900.0).is_near(0.909, 0.05)
 }
 
 // A region that fits the data. It narrows toward its center along `axes` as the tolerance falls,
