@@ -28,17 +28,27 @@ fn filling() -> Snapshot {
   Snapshot.decode(fit.save())
 }
 
+type SetupForgery =
+  | endless_prior
+  | invalid_quantile
+  | overspent_budget
+  | generation_limit_ignored
+  | target_ignored
+  | other_initial_tolerance
+  | other_size
+  | miscounted_proposals
+
 test "bad priors, options and counts are refused" {
   var forged = filling()
-  match each(0..8) {
-    0 => forged.priors[0].high = F64.infinity()
-    1 => forged.options.quantile = F64.nan()
-    2 => forged.options.budget = 11
-    3 => forged.options.max_generations = each(1, 2)
-    4 => forged.options.target_tolerance = each(5.0, 8.0, 9.0)
-    5 => forged.options.initial_tolerance = 100.0
-    6 => forged.options.size = each(1, 3)
-    else => {
+  match each(SetupForgery.all) {
+    :endless_prior => forged.priors[0].high = F64.infinity()
+    :invalid_quantile => forged.options.quantile = F64.nan()
+    :overspent_budget => forged.options.budget = 11
+    :generation_limit_ignored => forged.options.max_generations = each(1, 2)
+    :target_ignored => forged.options.target_tolerance = each(5.0, 8.0, 9.0)
+    :other_initial_tolerance => forged.options.initial_tolerance = 100.0
+    :other_size => forged.options.size = each(1, 3)
+    :miscounted_proposals => {
       forged.options.budget = Int.max_value()
       forged.proposals = each(Int.min_value(), 11, 13, Int.max_value())
     }
@@ -47,49 +57,77 @@ test "bad priors, options and counts are refused" {
   expect Fit.restore(forged.encode()) fails :invalid
 }
 
+type GenerationForgery =
+  | extra_name
+  | bad_tolerance
+  | wrong_first_id
+  | miscounted_proposals
+  | missing_sample
+  | misplaced_sample
+  | value_out_of_range
+  | bad_distance
+  | bad_weight
+
 test "a generation that breaks a rule is refused" {
   var forged = filling()
   edit generation = forged.generations[1]
-  match each(0..9) {
-    0 => generation.names.push("extra")
-    1 => generation.tolerance = each(4.5, F64.infinity(), F64.nan())
-    2 => (generation.first_id, generation.proposals) = each((2, 5), (5, 2), (Int.min_value(), 3))
-    3 => generation.proposals = each(2, 4, Int.max_value())
-    4 => _ = generation.samples.pop()
-    5 => generation.samples[0].id = each(3, 6)
-    6 => generation.samples[0].values[0] = each(1.5, F64.nan())
-    7 => generation.samples[0].distance = each(-1.0, 8.5, F64.nan())
-    else => generation.samples[0].weight = each(-1.0, 2.0, F64.nan())
+  match each(GenerationForgery.all) {
+    :extra_name => generation.names.push("extra")
+    :bad_tolerance => generation.tolerance = each(4.5, F64.infinity(), F64.nan())
+    :wrong_first_id =>
+      (generation.first_id, generation.proposals) = each((2, 5), (5, 2), (Int.min_value(), 3))
+    :miscounted_proposals => generation.proposals = each(2, 4, Int.max_value())
+    :missing_sample => _ = generation.samples.pop()
+    :misplaced_sample => generation.samples[0].id = each(3, 6)
+    :value_out_of_range => generation.samples[0].values[0] = each(1.5, F64.nan())
+    :bad_distance => generation.samples[0].distance = each(-1.0, 8.5, F64.nan())
+    :bad_weight => generation.samples[0].weight = each(-1.0, 2.0, F64.nan())
   }
 
   expect Fit.restore(forged.encode()) fails :invalid
 }
+
+type RoundForgery =
+  | bad_tolerance
+  | wrong_first_id
+  | wrong_next_to_judge
+  | trial_kept_twice
+  | changed_distance
+  | value_out_of_range
+  | extra_coordinate
+  | early_trial_under_another_id
 
 test "a round that breaks a rule is refused" {
   var forged = if each(true, false) { filling() } else { stopped() }
   edit round = forged.round
-  match each(0..8) {
-    0 => round.tolerance = each(9.0, F64.nan())
-    1 => round.first_id = each(6, 10)
-    2 => round.next_to_judge = each(6, 9, 11)
-    3 => round.kept.push(round.kept[0])
-    4 => round.kept[0].distance = 4.5
-    5 => round.kept[0].values[1] = 0.0
-    6 => round.kept[0].position.push(0.5)
-    else => round.early[11] = round.kept[0]
+  match each(RoundForgery.all) {
+    :bad_tolerance => round.tolerance = each(9.0, F64.nan())
+    :wrong_first_id => round.first_id = each(6, 10)
+    :wrong_next_to_judge => round.next_to_judge = each(6, 9, 11)
+    :trial_kept_twice => round.kept.push(round.kept[0])
+    :changed_distance => round.kept[0].distance = 4.5
+    :value_out_of_range => round.kept[0].values[1] = 0.0
+    :extra_coordinate => round.kept[0].position.push(0.5)
+    :early_trial_under_another_id => round.early[11] = round.kept[0]
   }
 
   expect Fit.restore(forged.encode()) fails :invalid
 }
 
+type RunningForgery =
+  | reported_or_never_made
+  | value_out_of_range
+  | bad_position
+  | missing_though_pending
+
 test "a proposal can't be running if it was reported or never made, nor missing if it's pending" {
   var forged = filling()
   var draw = copy forged.running[10]
-  match each(0..4) {
-    0 => draw.proposal.id = each(-1, 0, 1, 2, 4, 5, 6, 8, 9, 11, 12)
-    1 => draw.proposal.values[0] = 1.5
-    2 => draw.position[0] = F64.nan()
-    else => {
+  match each(RunningForgery.all) {
+    :reported_or_never_made => draw.proposal.id = each(-1, 0, 1, 2, 4, 5, 6, 8, 9, 11, 12)
+    :value_out_of_range => draw.proposal.values[0] = 1.5
+    :bad_position => draw.position[0] = F64.nan()
+    :missing_though_pending => {
       _ = forged.running.swap_remove(10)
       draw.proposal.id = 3
     }
@@ -99,16 +137,18 @@ test "a proposal can't be running if it was reported or never made, nor missing 
   expect Fit.restore(forged.encode()) fails :invalid
 }
 
+type Place = in_a_sample | in_a_kept_trial | in_an_early_trial | in_a_running_proposal
+
 test "a whole-number parameter can't hold a fraction, wherever it's stored" {
   var forged = filling()
   forged.priors[1] = Prior { name: "fixed", low: 1.5, high: 2.5, scale: :whole }
   expect Fit.restore(forged.encode()) succeeds
 
-  match each(0..4) {
-    0 => forged.generations[0].samples[0].values[1] = 2.25
-    1 => forged.round.kept[0].values[1] = 2.25
-    2 => forged.round.early[11].values[1] = 2.25
-    else => forged.running[10].proposal.values[1] = 2.25
+  match each(Place.all) {
+    :in_a_sample => forged.generations[0].samples[0].values[1] = 2.25
+    :in_a_kept_trial => forged.round.kept[0].values[1] = 2.25
+    :in_an_early_trial => forged.round.early[11].values[1] = 2.25
+    :in_a_running_proposal => forged.running[10].proposal.values[1] = 2.25
   }
 
   expect Fit.restore(forged.encode()) fails :invalid
@@ -155,19 +195,4 @@ test "forged bytes are refused, or give a fit that runs to an outcome" (seed: u6
       }
     }
   }
-}
-
-const third_generation: [u8] = embed "../tests/third_generation.fit"
-
-test "a save from before the cover gets one for the generations that begin later" {
-  var fit = Fit.restore(third_generation)
-  fit.loosen(Options { ..fit.options, max_generations: each(3, 4) })  // With 3, it stops between.
-  while fit.generations.size < 3 {
-    expect not Snapshot.decode(fit.save()).has_cover
-    proposal = (fit.first_pending() else fit.propose()) else panic("it has budget left")
-    fit.report(proposal.id, 0.0)
-  }
-
-  fit.loosen(Options { ..fit.options, max_generations: 4 })
-  expect Snapshot.decode(fit.save()).has_cover
 }

@@ -3,6 +3,7 @@
 import crc
 import random
 import simfit { Fit, Options, Outcome, Prior, Proposal, RestoreError }
+import ../src/snapshot { Snapshot }
 import ./by_hand { answer, kept, next_proposal, restored, start, usual }
 import ./draws { one_of }
 
@@ -208,6 +209,19 @@ test "a generation that an earlier version began ends as it would have, and the 
   fit.loosen(Options { ..fit.options, max_generations: 6 })
   expect fit.run(ridge_distance).reason == :generation_limit
   expect crc.crc32(0, "{fit.generations[..3]}") == 630_834_669
+}
+
+test "a save from before the cover gets one for the generations that begin later" {
+  var fit = Fit.restore(third_generation)
+  fit.loosen(Options { ..fit.options, max_generations: each(3, 4) })  // With 3, it stops between.
+  while fit.generations.size < 3 {
+    expect not Snapshot.decode(fit.save()).has_cover
+    proposal = (fit.first_pending() else fit.propose()) else panic("it has budget left")
+    fit.report(proposal.id, 0.0)
+  }
+
+  fit.loosen(Options { ..fit.options, max_generations: 4 })
+  expect Snapshot.decode(fit.save()).has_cover
 }
 
 // These were saved partway through their third generation, and run to their end. Each has a size of
