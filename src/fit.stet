@@ -436,7 +436,7 @@ pub fn Fit.save(self) -> List<u8> {
     proposals: @proposals,
     running: @running,
     round: @round.save(),
-    parents: if @round.is_full() { none } else { @sampler.parent_positions() },
+    parents: if @round.is_full() { none } else { @sampler.parents() },
     rng: @rng,
     seeds: @seeds,
     has_cover: not @round.is_full() and @sampler.has_cover(),

@@ -27,8 +27,11 @@ test "as many draws come from the prior as the weights allow for" {
 }
 
 test "weighted draws are uniform again, though the parents crowd into a corner" {
-  (has_cover, crowded) = each((false, 7_000), (true, 5_200))
-  sampler = Sampler.around([[0.0, 0.0], [0.7, 0.2], [0.1, 0.7]], [0.7, 0.2, 0.1], has_cover)
+  parents: List<List<F64>> = [[0.0, 0.0], [0.7, 0.2], [0.1, 0.7]]
+  weights = [0.7, 0.2, 0.1]
+  (sampler, crowded) =
+    each((Sampler.around(parents, weights), 5_200), (Sampler.of_old_save(parents, weights), 7_000))
+
   positions = sampler.draw_many(20_000)
   expect positions.count(at => at[0] < 0.5 and at[1] < 0.5) > crowded
 
@@ -63,7 +66,7 @@ test "positions far from every parent share the weight evenly" {
 test "drawing ends even when almost every step leaves the cube" {
   parents = Sampler.of_prior(80).draw_many(100)
   sampler = Sampler.around(parents, List.filled(100, 0.01))
-  expect sampler.parents is not none
+  expect sampler.search is not none
 
   positions = sampler.draw_many(20)
   expect positions.all(at => at.size == 80 and at.all(x => 0.0 <= x <= 1.0))

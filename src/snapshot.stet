@@ -37,10 +37,13 @@ pub data Snapshot {
   proposals: Int,
   running: Map<Int, Draw>,
   round: SavedRound,
-  parents: List<List<F64>>?,  // The last generation's positions, if they're being perturbed.
+  parents: List<List<F64>>?,  // The last generation's positions, if the search is around them.
   rng: Rng,
   seeds: Rng,
-  has_cover: Bool = false,  // Earlier versions only took steps, and their generations end that way.
+
+  // Whether the search around `parents` is the usual one. Saves from before there was a cover lack
+  // this field, so its default is for them.
+  has_cover: Bool = false,
 }
 
 Snapshot is Bytes { is_saved = true }
@@ -68,8 +71,9 @@ pub fn Snapshot.decode(saved: [u8]) -> Snapshot fails RestoreError {
 }
 
 pub fn Snapshot.sampler(self) -> Sampler {
-  positions = @parents else return Sampler.of_prior(dimensions_of(@priors))
-  Sampler.around(positions, @generations[@generations.size - 1].weights(), @has_cover)
+  parents = @parents else return Sampler.of_prior(dimensions_of(@priors))
+  weights = @generations[@generations.size - 1].weights()
+  if @has_cover { Sampler.around(parents, weights) } else { Sampler.of_old_save(parents, weights) }
 }
 
 // Anyone can make a checksum, so this checks all that a fit promises or relies on.
