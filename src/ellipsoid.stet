@@ -1,8 +1,8 @@
 // An ellipsoid around a population, which is large enough to hold its likely next members too.
 
-import math
+import math { tau }
 import random { Rng }
-import ./kernel { Kernel, center_of }
+import ./shape { Shape, center_of }
 import ./weights { shares_of }
 
 // How many times the shape is fitted again, to lean toward the outlying members. Without that, it
@@ -14,8 +14,12 @@ const refits = 2
 const radius_margin = 1.2
 const volume_margin = 1.5
 
-// The radius is in the kernel's whitened coordinates.
-pub type Ellipsoid { center: List<F64>, shape: Kernel, radius: F64 }
+// Any scale would give the same ellipsoid, since the radius makes up for it. But another would
+// round differently, and so change what every seed and every save goes on to give.
+const variance_scale = 2.0
+
+// It's a ball of this radius, stretched by the shape.
+pub type Ellipsoid { center: List<F64>, shape: Shape, radius: F64 }
 
 // Returns none if the population can't show its spread in every direction.
 pub fn Ellipsoid.around(positions: [List<F64>]) -> Ellipsoid? {
@@ -40,10 +44,10 @@ pub fn Ellipsoid.around(positions: [List<F64>]) -> Ellipsoid? {
   ellipsoid
 }
 
-// Returns the ellipsoid that reaches one standard deviation. A kernel has twice the variance.
+// Returns the ellipsoid that reaches one standard deviation.
 fn Ellipsoid.of_spread(positions: [List<F64>], weights: [F64]) -> Ellipsoid? {
-  shape = try Kernel.of(positions, weights)
-  Ellipsoid { center: center_of(positions, weights), shape, radius: 0.5.sqrt() }
+  shape = try Shape.of(positions, weights, variance_scale)
+  Ellipsoid { center: center_of(positions, weights), shape, radius: (1.0 / variance_scale).sqrt() }
 }
 
 // Returns how much the ellipsoid of a population's spread depends on each member, from 0 to 1.
@@ -60,10 +64,11 @@ fn Ellipsoid.squared_reach(self, position: [F64]) -> F64 {
 pub fn Ellipsoid.has(self, position: [F64]) -> Bool { @squared_reach(position) <= 1.0 }
 
 pub fn Ellipsoid.log_volume(self) -> F64 {
-  // A normal distribution's peak is 1 / sqrt(tau^d det), and a ball's volume is pi^(d/2) r^d over
-  // (d/2)!.
+  // A ball's volume is pi^(d/2) r^d over (d/2)!. Here that's a multiple of a cube with a side of
+  // sqrt(tau). As with the scale, another side would only change the rounding.
   half = F64(@center.size) / 2.0
-  half * (@radius * @radius / 2.0).ln() - (half + 1.0).ln_gamma() - @shape.log_peak()
+  log_cubes = half * (@radius * @radius / 2.0).ln() - (half + 1.0).ln_gamma()
+  log_cubes + @shape.log_cube_volume(side: tau.sqrt())
 }
 
 // Returns a position that's uniform over the ellipsoid, which may be outside the unit cube.
@@ -71,6 +76,5 @@ pub fn Ellipsoid.draw(self, edit rng: Rng) -> List<F64> {
   direction = List.filled_by(@center.size, _ => rng.normal())
   length = @radius * rng.float().pow(1.0 / F64(@center.size))
   scale = length / math.dot(direction, direction).sqrt()
-  step = @shape.step_of(direction)
-  List.filled_by(@center.size, i => @center[i] + scale * step[i])
+  List.filled_by(@center.size, axis => @center[axis] + scale * @shape.stretch(direction, axis))
 }

@@ -1,8 +1,3 @@
-expect cholesky([[4.0], [12.0, 37.0], [-16.0, -43.0, 98.0]]) is some(factor)
-  and factor.join([]) == [2.0, 6.0, 1.0, -8.0, 5.0, 3.0]
-
-expect cholesky([[1.0], [1.0, 1.0]]) is none
-
 // The population's variances are 3e-4 and its covariance is -1e-4, so the kernel's are 6e-4
 // and -2e-4.
 fn small_kernel() -> Kernel {
