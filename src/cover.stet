@@ -8,10 +8,15 @@ import ./ellipsoid { Ellipsoid }
 
 pub type Cover {
   spans: List<Span>,  // The box has one for each axis.
-  ellipsoid: Ellipsoid?,
-  is_ellipsoid_smaller: Bool,    // Tries are uniform over whichever shape is smaller.
-  pub readonly log_volume: F64,  // This is the volume of that shape.
+  overlap: Overlap,
+  pub readonly log_volume: F64,  // This is the volume of the smaller shape.
 }
+
+// Tries are uniform over the smaller shape, and miss if they're outside the other.
+type Overlap =
+  | box_only  // The positions gave no ellipsoid.
+  | smaller_box(Ellipsoid)
+  | smaller_ellipsoid(Ellipsoid)
 
 type Span { low: F64, high: F64 } where 0.0 <= low and high <= 1.0
 
@@ -19,14 +24,15 @@ pub fn Cover.around(positions: [List<F64>]) -> Cover {
   require not positions.is_empty()
 
   spans = List.filled_by(positions[0].size, i => Span.around(positions.map(at => at[i])))
-  ellipsoid = Ellipsoid.around(positions)
   of_box = math.sum_of(spans, span => span.width().ln())
-  of_ellipsoid = ellipsoid?.log_volume() else F64.infinity()
-  Cover {
-    spans,
-    ellipsoid,
-    is_ellipsoid_smaller: of_ellipsoid < of_box,
-    log_volume: min(of_box, of_ellipsoid),
+  ellipsoid = Ellipsoid.around(positions)
+    else return Cover { spans, overlap: :box_only, log_volume: of_box }
+
+  of_ellipsoid = ellipsoid.log_volume()
+  if of_ellipsoid < of_box {
+    Cover { spans, overlap: :smaller_ellipsoid(ellipsoid), log_volume: of_ellipsoid }
+  } else {
+    Cover { spans, overlap: :smaller_box(ellipsoid), log_volume: of_box }
   }
 }
 
@@ -36,10 +42,9 @@ pub fn Cover.draw(self, edit rng: Rng) -> List<F64>? {
     every coordinate in position { 0.0 <= coordinate <= 1.0 }
   }
 
-  position = if @is_ellipsoid_smaller and @ellipsoid is some(ellipsoid) {
-    ellipsoid.draw(edit rng)
-  } else {
-    @spans.map(span => span.low + rng.float() * span.width())
+  position = match @overlap {
+    :smaller_ellipsoid(ellipsoid) => ellipsoid.draw(edit rng)
+    :box_only | :smaller_box(_) => @spans.map(span => span.low + rng.float() * span.width())
   }
 
   if @has(position) { position } else { none }
@@ -52,7 +57,10 @@ pub fn Cover.log_density(self, position: [F64]) -> F64 {
 
 fn Cover.has(self, position: [F64]) -> Bool {
   (every i, coordinate in position { @spans[i].low <= coordinate <= @spans[i].high })
-    and (@ellipsoid?.has(position) else true)
+    and match @overlap {
+      :box_only => true
+      :smaller_box(ellipsoid) | :smaller_ellipsoid(ellipsoid) => ellipsoid.has(position)
+    }
 }
 
 // A part with few samples seldom has one near each face of a box. So the margin on each side is the

@@ -18,7 +18,7 @@ test "tries land as densely as it says, whichever shape they come from" {
     }
   )
 
-  expect cover.is_ellipsoid_smaller == is_ridge
+  expect (cover.overlap is :smaller_ellipsoid(_)) == is_ridge
 
   // Each margin is over four standard errors.
   hits = cover.hits(40_000)
@@ -54,7 +54,6 @@ fn cover_of(saved: [u8]) -> Cover {
 }
 
 test "the saves that tests/saving.tests goes on from search one shape each" {
-  expect cover_of(ridge).is_ellipsoid_smaller
-  expect cover_of(unconstrained).ellipsoid is not none
-    and not cover_of(unconstrained).is_ellipsoid_smaller
+  expect cover_of(ridge).overlap is :smaller_ellipsoid(_)
+  expect cover_of(unconstrained).overlap is :smaller_box(_)
 }
