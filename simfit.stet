@@ -22,7 +22,7 @@ pub type Proposal = round.Proposal
 
 // What it finds.
 pub type Outcome = fit.Outcome
-pub type StopReason = fit.StopReason
+pub type StopReason = options.StopReason
 pub type Generation = generation.Generation
 pub type Sample = generation.Sample
 pub type Estimate = generation.Estimate

@@ -3,7 +3,8 @@
 import random { Rng }
 import ./generation { Generation, Sample }
 import ./options {
-  LoosenError, OptionError, Options, find_forbidden_change, find_invalid, next_tolerance,
+  LoosenError, OptionError, Options, StopReason, find_forbidden_change, find_invalid, goal_reached,
+  next_tolerance,
 }
 import ./priors {
   Prior, PriorError, are_resolved, are_valid, are_within, check_priors, check_resolution,
@@ -14,18 +15,6 @@ import ./sampler { Sampler }
 import ./snapshot { RestoreError, Snapshot, history_explains_generations, history_explains_round }
 
 const salt: u64 = 0x7369_6d66_6974  // This spells "simfit". Any arbitrary number would do.
-
-// If several reasons apply at once, the first of them is given.
-pub table StopReason | description: Str {
-  target_reached     | "the target tolerance was reached"
-  generation_limit   | "the limit on generations was reached"
-  budget_exhausted   | "the budget ran out"
-  acceptance_too_low | "too few proposals were close enough"
-}
-
-StopReason is Shown {
-  fn text(self) -> Text { @description }
-}
 
 pub data Outcome {
   reason: StopReason,
@@ -277,14 +266,14 @@ pub fn Fit.report(edit self, id: Int, distance: F64) fails ReportError {
   if not (distance >= 0.0) { fail :invalid_distance(id) }
   draw = @running.swap_remove(id) else fail :already_reported(id)
 
-  had_stopped = @round.is_full()
+  was_at_goal = @is_at_goal()
   @round.record(Trial { id, values: draw.proposal.values, position: draw.position, distance })
-  if had_stopped or not @round.is_full() { return }
+  if was_at_goal or not @round.is_full() { return }
 
   // The round has just filled, so weigh its trials, and start the next unless that was the last.
   weights = @sampler.weigh(@round.positions())
   @generations.push(generation_of(@round, @priors, weights))
-  if goal_reached(@options, @round.tolerance, @generations.size) is not none { return }
+  if goal_reached(@options, @generations) is not none { return }
 
   (@round, @sampler, @rng) = start_after(@round, weights, @options, @proposals, edit @seeds)
 }
@@ -324,7 +313,7 @@ pub fn Fit.first_pending(self) -> Proposal? {
       and every id in 0..proposal.id { not @is_waiting_for(id) }
   }
 
-  if @round.is_full() { return none }
+  if @is_at_goal() { return none }
   @running.get(@round.next_to_judge)?.proposal
 }
 
@@ -420,8 +409,9 @@ pub fn Fit.loosen(edit self, options: Options) fails LoosenError | OptionError {
   if find_forbidden_change(@options, options) is some(problem) { fail problem }
   if find_invalid(options) is some(problem) { fail problem }
 
+  was_at_goal = @is_at_goal()
   @options = options
-  if @round.is_full() and goal_reached(@options, @round.tolerance, @generations.size) is none {
+  if was_at_goal and goal_reached(@options, @generations) is none {
     weights = @generations[@generations.size - 1].weights()
     (@round, @sampler, @rng) = start_after(@round, weights, @options, @proposals, edit @seeds)
   }
@@ -436,10 +426,10 @@ pub fn Fit.save(self) -> List<u8> {
     proposals: @proposals,
     running: @running,
     round: @round.save(),
-    parents: if @round.is_full() { none } else { @sampler.parents() },
+    parents: if @is_at_goal() { none } else { @sampler.parents() },
     rng: @rng,
     seeds: @seeds,
-    has_cover: not @round.is_full() and @sampler.has_cover(),
+    has_cover: not @is_at_goal() and @sampler.has_cover(),
   }.encode()
 }
 
@@ -490,11 +480,12 @@ fn measure<E>(proposal: Proposal, distance_of: fn(Proposal) -> F64 fails E) -> F
 // simulator from it. Without the salt, its noise would be the numbers that made the proposals.
 fn next_generator(edit seeds: Rng) -> Rng { random.new(seeds.next() ^ salt) }
 
+// Whether the fit has reached its target or its limit on generations. One that has only run out of
+// budget, or given up on a generation, has stopped short of its goal.
+fn Fit.is_at_goal(self) -> Bool { goal_reached(@options, @generations) is not none }
+
 fn Fit.stop_reason(self) -> StopReason? {
-  // A full round is only left in place if it was the last.
-  if @round.is_full() {
-    return goal_reached(@options, @round.tolerance, @generations.size)
-  }
+  if goal_reached(@options, @generations) is some(goal) { return goal }
 
   // Reports that are still to come might fill the round.
   if @round.next_to_judge < @proposals { return none }
@@ -506,12 +497,6 @@ fn Fit.limit_reached(self) -> StopReason? {
   if @proposals >= @options.budget { return :budget_exhausted }
   rate_with_one_more = F64(@options.size) / F64(@proposals - @round.first_id + 1)
   if rate_with_one_more < @options.min_acceptance_rate { :acceptance_too_low } else { none }
-}
-
-// Returns the reason that a finished generation should be the last, if there is one.
-fn goal_reached(options: Options, tolerance: F64, generation_count: Int) -> StopReason? {
-  if tolerance <= options.target_tolerance { return :target_reached }
-  if options.max_generations == generation_count { :generation_limit } else { none }
 }
 
 fn generation_of(round: Round, priors: [Prior], weights: [F64]) -> Generation {

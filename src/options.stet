@@ -1,4 +1,6 @@
-// What the user asks of a fit, and the schedule of tolerances that follows from it.
+// What the user asks of a fit, and the tolerances and reasons to stop that follow from it.
+
+import ./generation { Generation }
 
 pub data Options {
   size: Int,    // How many samples each generation has.
@@ -17,6 +19,18 @@ pub data Options {
 
   // The fit gives up on a generation that can't fill while keeping this share of its proposals.
   min_acceptance_rate: F64 = 0.0,
+}
+
+// If several reasons apply at once, the first of them is given.
+pub table StopReason | description: Str {
+  target_reached     | "the target tolerance was reached"
+  generation_limit   | "the limit on generations was reached"
+  budget_exhausted   | "the budget ran out"
+  acceptance_too_low | "too few proposals were close enough"
+}
+
+StopReason is Shown {
+  fn text(self) -> Text { @description }
 }
 
 pub table OptionError | requirement: Str {
@@ -103,6 +117,13 @@ pub fn find_forbidden_change(before: Options, after: Options) -> LoosenError? {
 
   if after.min_acceptance_rate > before.min_acceptance_rate { return :min_acceptance_rate }
   none
+}
+
+// Returns the reason that the last of these generations should have no successor, if there is one.
+pub fn goal_reached(options: Options, generations: [Generation]) -> StopReason? {
+  last = try generations.last()
+  if last.tolerance <= options.target_tolerance { return :target_reached }
+  if options.max_generations == generations.size { :generation_limit } else { none }
 }
 
 // Returns the tolerance that follows a generation with this tolerance and these distances.

@@ -8,7 +8,7 @@ import crc
 import math
 import random { Rng }
 import ./generation { Generation, Sample }
-import ./options { Options, find_invalid }
+import ./options { Options, find_invalid, goal_reached }
 import ./priors { Prior, allows, check_priors, dimensions_of }
 import ./round { Draw, Proposal, SavedRound, Trial, close_reports, is_close, were_proposed }
 import ./sampler { Sampler }
@@ -139,7 +139,7 @@ fn Snapshot.does_round_follow_generations(self) -> Bool {
   last = @generations.last()
     else return not @is_round_full() and @round.tolerance == @options.initial_tolerance
 
-  if last.tolerance > @options.target_tolerance and @options.max_generations != @generations.size {
+  if goal_reached(@options, @generations) is none {
     return not @is_round_full()
       and last.end() <= @round.first_id
       and @options.target_tolerance <= @round.tolerance < last.tolerance
