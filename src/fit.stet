@@ -10,11 +10,10 @@ import ./priors {
   Prior, PriorError, are_resolved, are_valid, are_within, check_priors, check_resolution,
   dimensions_of, values_at,
 }
+import ./proposer { Proposer }
 import ./round { Draw, Proposal, Round, Trial, close_reports, were_proposed }
 import ./sampler { Sampler }
 import ./snapshot { RestoreError, Snapshot, history_explains_generations, history_explains_round }
-
-const salt: u64 = 0x7369_6d66_6974  // This spells "simfit". Any arbitrary number would do.
 
 pub data Outcome {
   reason: StopReason,
@@ -43,12 +42,7 @@ pub type Fit {
   pub readonly proposals: Int = 0,  // How many have been handed out, which is also the next id.
   running: Map<Int, Draw> = Map(),  // The draws that haven't been reported, by id.
   round: Round,
-  sampler: Sampler,
-
-  // Each round has its own generator, seeded from `seeds`. So the surplus proposals of one round,
-  // whose number depends on timing, don't change the proposals of the next.
-  rng: Rng,
-  seeds: Rng,
+  proposer: Proposer,
 
   // Every proposal that has been handed out, by id.
   handed_out: ProofOnly<SpecMap<Int, Proposal>> = proof_only(SpecMap<Int, Proposal>()),
@@ -175,14 +169,11 @@ pub fn Fit.new(priors: [Prior], options: Options, take rng: Rng) -> Fit
   check_resolution(priors)
   if find_invalid(options) is some(problem) { fail problem }
 
-  first_rng = next_generator(edit rng)
   Fit {
     priors,
     options,
     round: Round.new(options.size, options.initial_tolerance, first_id: 0),
-    sampler: Sampler.of_prior(dimensions_of(priors)),
-    rng: first_rng,
-    seeds: rng,
+    proposer: Proposer.new(Sampler.of_prior(dimensions_of(priors)), seeds: rng),
   }
 }
 
@@ -211,15 +202,16 @@ pub fn Fit.propose(edit self) -> Proposal? {
     ..old self,
     proposals: @proposals,
     running: @running,
-    rng: @rng,
+    proposer: Proposer { ..old @proposer, rng: @proposer.rng },
     handed_out: @handed_out,
   })
 
   proof waits_for_first_unjudged(self)
   if @round.has_enough() or @limit_reached() is not none { return none }
 
-  position = @sampler.draw(edit @rng)
-  proposal = Proposal { id: @proposals, values: values_at(@priors, position), seed: @rng.next() }
+  position = @proposer.sampler.draw(edit @proposer.rng)
+  seed = @proposer.rng.next()
+  proposal = Proposal { id: @proposals, values: values_at(@priors, position), seed }
   @running[proposal.id] = Draw { proposal, position }
   @handed_out = proof_only(@handed_out.with_entry(proposal.id, proposal))
   @proposals += 1
@@ -270,12 +262,10 @@ pub fn Fit.report(edit self, id: Int, distance: F64) fails ReportError {
   @round.record(Trial { id, values: draw.proposal.values, position: draw.position, distance })
   if was_at_goal or not @round.is_full() { return }
 
-  // The round has just filled, so weigh its trials, and start the next unless that was the last.
-  weights = @sampler.weigh(@round.positions())
+  // The round has just filled, so it becomes a generation.
+  weights = @proposer.sampler.weigh(@round.positions())
   @generations.push(generation_of(@round, @priors, weights))
-  if goal_reached(@options, @generations) is not none { return }
-
-  (@round, @sampler, @rng) = start_after(@round, weights, @options, @proposals, edit @seeds)
+  begin_round_if_due(edit @round, edit @proposer, @options, @generations, first_id: @proposals)
 }
 
 // Returns the proposals whose reports may still matter, oldest first. If a worker is lost, this is
@@ -409,12 +399,8 @@ pub fn Fit.loosen(edit self, options: Options) fails LoosenError | OptionError {
   if find_forbidden_change(@options, options) is some(problem) { fail problem }
   if find_invalid(options) is some(problem) { fail problem }
 
-  was_at_goal = @is_at_goal()
   @options = options
-  if was_at_goal and goal_reached(@options, @generations) is none {
-    weights = @generations[@generations.size - 1].weights()
-    (@round, @sampler, @rng) = start_after(@round, weights, @options, @proposals, edit @seeds)
-  }
+  begin_round_if_due(edit @round, edit @proposer, @options, @generations, first_id: @proposals)
 }
 
 // Returns the fit as bytes for `Fit.restore`. It can be saved at any moment.
@@ -426,10 +412,10 @@ pub fn Fit.save(self) -> List<u8> {
     proposals: @proposals,
     running: @running,
     round: @round.save(),
-    parents: if @is_at_goal() { none } else { @sampler.parents() },
-    rng: @rng,
-    seeds: @seeds,
-    has_cover: not @is_at_goal() and @sampler.has_cover(),
+    parents: if @is_at_goal() { none } else { @proposer.sampler.parents() },
+    rng: @proposer.rng,
+    seeds: @proposer.seeds,
+    has_cover: not @is_at_goal() and @proposer.sampler.has_cover(),
   }.encode()
 }
 
@@ -443,42 +429,40 @@ pub fn Fit.restore(saved: [u8]) -> Fit fails RestoreError {
   proof history_explains_generations(state)
 
   Fit {
-    sampler: state.sampler(),
+    proposer: Proposer { sampler: state.sampler(), rng: state.rng, seeds: state.seeds },
     priors: state.priors,
     options: state.options,
     generations: state.generations,
     proposals: state.proposals,
     running: state.running,
     round: Round.restore(state.options.size, state.round, proof_only(distances)),
-    rng: state.rng,
-    seeds: state.seeds,
     handed_out: proof_only(handed_out),
   }
 }
 
-// Returns the round that follows a full one, with its sampler and its generator.
-fn start_after(
-  full: Round,
-  weights: [F64],
+// Begins the next round if this one has become the last generation, and the goal hasn't been met.
+// It takes a fit's fields and not the fit, whose claims don't hold until it's done.
+fn begin_round_if_due(
+  edit round: Round,
+  edit proposer: Proposer,
   options: Options,
+  generations: [Generation],
   first_id: Int,
-  edit seeds: Rng,
-) -> (Round, Sampler, Rng) {
-  proved require every id, _ in full.distances { id < first_id }
+) {
+  proved require every id, _ in round.distances { id < first_id }
 
-  tolerance = next_tolerance(options, full.tolerance, full.kept.map(trial => trial.distance))
-  sampler = Sampler.around(full.positions(), weights)
-  (full.next(tolerance, first_id), sampler, next_generator(edit seeds))
+  if not round.is_full() or goal_reached(options, generations) is not none { return }
+
+  weights = generations[generations.size - 1].weights()
+  tolerance = next_tolerance(options, round.tolerance, round.kept.map(trial => trial.distance))
+  proposer = Proposer.new(Sampler.around(round.positions(), weights), proposer.seeds)
+  round = round.next(tolerance, first_id)
 }
 
 // This gives the user's function a name that claims can refer to.
 fn measure<E>(proposal: Proposal, distance_of: fn(Proposal) -> F64 fails E) -> F64 fails E {
   distance_of(proposal)
 }
-
-// Returns the generator for a round. The caller may still have a copy of `seeds`, and seed their
-// simulator from it. Without the salt, its noise would be the numbers that made the proposals.
-fn next_generator(edit seeds: Rng) -> Rng { random.new(seeds.next() ^ salt) }
 
 // Whether the fit has reached its target or its limit on generations. One that has only run out of
 // budget, or given up on a generation, has stopped short of its goal.

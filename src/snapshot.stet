@@ -29,7 +29,7 @@ RestoreError is Shown {
   fn text(self) -> Text { @description }
 }
 
-// The fields are those of a Fit, except that its sampler is worked out again from `parents`.
+// The fields are those of a Fit and its Proposer, whose sampler is worked out again from `parents`.
 pub data Snapshot {
   priors: List<Prior>,
   options: Options,
