@@ -7,8 +7,8 @@ import ./options {
   next_tolerance,
 }
 import ./priors {
-  Prior, PriorError, are_resolved, are_valid, are_within, check_priors, check_resolution,
-  dimensions_of, values_at,
+  Prior, PriorError, are_resolved, are_valid, are_within, check_for_new_fit, dimensions_of,
+  values_at,
 }
 import ./proposer { Proposer }
 import ./round { Draw, Proposal, Round, Trial, close_reports, were_proposed }
@@ -165,8 +165,7 @@ pub fn Fit.new(priors: [Prior], options: Options, take rng: Rng) -> Fit
     result.proposals == 0 and result.round.first_id == 0 and result.generations.is_empty()
   }
 
-  check_priors(priors)
-  check_resolution(priors)
+  check_for_new_fit(priors)
   if find_invalid(options) is some(problem) { fail problem }
 
   Fit {

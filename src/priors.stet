@@ -90,7 +90,8 @@ pub fn allows(priors: [Prior], values: [F64]) -> Bool {
   }
 }
 
-pub fn check_priors(priors: [Prior]) fails PriorError {
+// Refuses priors that no fit could draw from, whether it's new or restored.
+pub fn check_for_any_fit(priors: [Prior]) fails PriorError {
   claim succeeds == are_valid(priors)
 
   if priors.is_empty() { fail :no_priors }
@@ -102,12 +103,16 @@ pub fn check_priors(priors: [Prior]) fails PriorError {
   }
 }
 
-pub fn check_resolution(priors: [Prior]) fails PriorError {
-  claim if are_valid(priors) { succeeds == are_resolved(priors) }
+// Also refuses a range whose whole numbers can't be equally likely. Restoring mustn't call this,
+// since earlier versions accepted such ranges, and their saves have to carry on.
+pub fn check_for_new_fit(priors: [Prior]) fails PriorError {
+  claim succeeds == (are_valid(priors) and are_resolved(priors))
 
+  check_for_any_fit(priors)
   for prior in priors {
-    (first, last) = (prior.low.ceil(), prior.high.floor())
-    if prior.scale != :whole or first == last { continue }
+    if prior.scale != :whole or prior.is_fixed() { continue }
+
+    (first, last) = (prior.least(), prior.greatest())
     if not (last - first < most_whole_numbers) { fail :too_many_whole_numbers(prior.name) }
     if first < -largest_exact or last > largest_exact { fail :whole_numbers_too_large(prior.name) }
   }
@@ -187,6 +192,7 @@ fn whole_number_at(first: F64, last: F64, share: F64) -> F64 {
     // first.
     first + (share * count).floor()
   } else {
+    // Only an old save has a range so wide that its count overflows, since a new fit refuses it.
     interpolate(first, last, share)
   }
 

@@ -28,11 +28,11 @@ test "rounding never carries a value out of its range" {
 }
 
 test "a range that nothing can be drawn from is refused" {
-  expect check_priors([]) fails :no_priors
-  expect check_priors([linear(0.0, F64.infinity())]) fails :not_finite("x")
-  expect check_priors([linear(F64.nan(), 1.0)]) fails :not_finite("x")
-  expect check_priors([linear(0.0, 1.0), linear(2.0, 1.0)]) fails :reversed("x")
-  expect check_priors([log(0.0, 1.0)]) fails :not_positive("x")
+  expect check_for_any_fit([]) fails :no_priors
+  expect check_for_any_fit([linear(0.0, F64.infinity())]) fails :not_finite("x")
+  expect check_for_any_fit([linear(F64.nan(), 1.0)]) fails :not_finite("x")
+  expect check_for_any_fit([linear(0.0, 1.0), linear(2.0, 1.0)]) fails :reversed("x")
+  expect check_for_any_fit([log(0.0, 1.0)]) fails :not_positive("x")
 }
 
 test "each whole number has an equal stretch of positions, however far it is from 0" {
@@ -58,7 +58,7 @@ test "a range with one whole number fixes its parameter" {
   expect values[2].bits() == 0  // It isn't -0.
 }
 
-test "the widest range of whole numbers doesn't overflow" {
+test "the widest range of whole numbers, which only an old save can have, doesn't overflow" {
   widest = whole(-F64.max_value(), F64.max_value())
   expect widest.value_at(0.0) == widest.low and widest.value_at(1.0) == widest.high
   expect (widest.value_at(0.75) / F64.max_value()).is_near(0.5, 1e-15)
@@ -66,7 +66,7 @@ test "the widest range of whole numbers doesn't overflow" {
 
 test "a range with no whole number is refused" {
   (low, high) = each((1.2, 1.8), (2.5, 2.5), (-0.9, -0.1), (5e-324, 5e-324))
-  expect check_priors([whole(low, high)]) fails :no_whole_number("n")
+  expect check_for_any_fit([whole(low, high)]) fails :no_whole_number("n")
 }
 
 expect "{PriorError.no_whole_number("n")}" == "the range of n must include a whole number"

@@ -9,7 +9,7 @@ import math
 import random { Rng }
 import ./generation { Generation, Sample }
 import ./options { Options, find_invalid, goal_reached }
-import ./priors { Prior, allows, check_priors, dimensions_of }
+import ./priors { Prior, allows, check_for_any_fit, dimensions_of }
 import ./round { Draw, Proposal, SavedRound, Trial, close_reports, is_close, were_proposed }
 import ./sampler { Sampler }
 
@@ -78,7 +78,7 @@ pub fn Snapshot.sampler(self) -> Sampler {
 
 // Anyone can make a checksum, so this checks all that a fit promises or relies on.
 fn Snapshot.is_sound(self) -> Bool {
-  check_priors(@priors) catch _ { return false }
+  check_for_any_fit(@priors) catch _ { return false }
   find_invalid(@options) is none
     and @proposals <= @options.budget
     and @generations.all(generation => @is_sound_generation(generation))
