@@ -56,6 +56,10 @@ pub fn Cover.log_density(self, position: [F64]) -> F64 {
 }
 
 fn Cover.has(self, position: [F64]) -> Bool {
+  claim if result {
+    every coordinate in position { 0.0 <= coordinate <= 1.0 }
+  }
+
   (every i, coordinate in position { @spans[i].low <= coordinate <= @spans[i].high })
     and match @overlap {
       :box_only => true

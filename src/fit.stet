@@ -255,9 +255,9 @@ pub fn Fit.report(edit self, id: Int, distance: F64) fails ReportError {
 
   if not (0 <= id < @proposals) { fail :unknown_proposal(id) }
   if not (distance >= 0.0) { fail :invalid_distance(id) }
-  draw = @running.swap_remove(id) else fail :already_reported(id)
 
   was_at_goal = @is_at_goal()
+  draw = @running.swap_remove(id) else fail :already_reported(id)
   @round.record(Trial { id, values: draw.proposal.values, position: draw.position, distance })
   if was_at_goal or not @round.is_full() { return }
 
